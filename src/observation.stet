@@ -1,0 +1,68 @@
+// What a teacher saw in one look around, and what can be counted from many such looks.
+import time
+
+// What the notes say of a child who was present. Children who were playing together have the same
+// number, and a child who was playing alone has a number that nobody else has.
+pub type Activity = not_noted | playing(Int)
+
+// `present` has no entry for a child who was away, so such a child can't be playing.
+pub data Observation { date: time.Date, present: Map<Text, Activity> }
+
+// How often two children played together, out of the chances that they had.
+pub data Tally { together: Size, chances: Size } where together <= chances
+
+pub fn Observation.is_noted(self, child: Str) -> Bool { @present.get(child) is some(:playing(_)) }
+
+pub fn Observation.are_together(self, first: Str, second: Str) -> Bool {
+  @is_noted(first) and @present.get(first) == @present.get(second)
+}
+
+pub fn times_present(observations: [Observation], child: Str) -> Size {
+  observations.count(each => each.present.has(child))
+}
+
+pub fn times_noted(observations: [Observation], child: Str) -> Size {
+  claim result == observations.count(each => each.present.get(child) is some(:playing(_)))
+
+  observations.count(each => each.is_noted(child))
+}
+
+pub fn tally(observations: [Observation], first: Str, second: Str) -> Tally {
+  claim result.chances
+    == observations.count(each => each.present.has(first) and each.present.has(second))
+  claim result.together == observations.count(each => {
+    each.present.get(first) is some(:playing(game))
+      and each.present.get(second) is some(:playing(other_game))
+      and game == other_game
+  })
+
+  var together = 0, chances = 0
+  for each in observations {
+    if each.present.has(first) and each.present.has(second) {
+      chances += 1
+      if each.are_together(first, second) { together += 1 }
+    }
+  }
+
+  Tally { together, chances }
+}
+
+// Whatever happens while one of two children is away, it makes no difference to their tally.
+pub proof fn absence_costs_nothing(
+  earlier: [Observation],
+  missed: Observation,
+  later: [Observation],
+  first: Str,
+  second: Str,
+) {
+  require not missed.present.has(first) or not missed.present.has(second)
+  require earlier.size + later.size < 1 << 48  // No list in memory is longer.
+  claim tally(earlier + [missed] + later, first, second) == tally(earlier + later, first, second)
+}
+
+// Rounds down, so that a pair just under the threshold isn't shown as having reached it.
+pub fn Tally.percent(self) -> Int {
+  require @chances > 0
+
+  @together * 100 / @chances
+}

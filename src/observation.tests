@@ -1,0 +1,15 @@
+import ./helpers { looks }
+
+test "a pair's chances leave out the times when either was away" {
+  seen = looks(["ab", "a b", "a ?b", "?ab", "a", "bc", "c"])
+  expect tally(seen, "a", "b") == Tally { together: 1, chances: 4 }
+  expect tally(seen, "a", "c") == Tally { together: 0, chances: 0 }
+}
+
+test "being present isn't the same as being noted" {
+  seen = looks(["ab", "a b", "?a b", "b"])
+  expect times_present(seen, "a") == 3
+  expect times_noted(seen, "a") == 2
+}
+
+expect Tally { together: 2, chances: 3 }.percent() == 66

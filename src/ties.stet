@@ -1,0 +1,44 @@
+// Decides which pairs of children play together often enough to be called a tie.
+import ./observation { Observation, Tally, tally, times_noted }
+
+pub type Percent = Int where 1 <= it <= 100, "has to be a whole percentage from 1 to 100"
+pub type Minimum = Int where it >= 1, "has to be at least 1"
+
+// `minimum` is how many notes it takes to judge a child, and how many chances to judge a pair.
+pub data Criteria { threshold: Percent, minimum: Minimum }
+
+pub type Verdict = tie | no_tie | unknown
+
+pub spec fn is_judged(seen: [Observation], first: Str, second: Str, criteria: Criteria) -> Bool {
+  first != second
+    and times_noted(seen, first) >= criteria.minimum
+    and times_noted(seen, second) >= criteria.minimum
+    and tally(seen, first, second).chances >= criteria.minimum
+}
+
+pub spec fn meets_threshold(counts: Tally, criteria: Criteria) -> Bool {
+  counts.together * 100 >= counts.chances * criteria.threshold
+}
+
+pub fn judge(seen: [Observation], first: Str, second: Str, criteria: Criteria) -> Verdict {
+  claim (result == :unknown) == not is_judged(seen, first, second, criteria)
+  claim if result != :unknown {
+    (result == :tie) == meets_threshold(tally(seen, first, second), criteria)
+  }
+
+  // Whatever the options are, children who never played together aren't shown as friends, and
+  // children who always did aren't shown as apart.
+  claim if result == :tie { tally(seen, first, second).together > 0 }
+  claim if result == :no_tie {
+    tally(seen, first, second).together < tally(seen, first, second).chances
+  }
+
+  counts = tally(seen, first, second)
+  evidence = min(counts.chances, min(times_noted(seen, first), times_noted(seen, second)))
+  if first == second or evidence < criteria.minimum { return :unknown }
+  if counts.percent() >= criteria.threshold { :tie } else { :no_tie }
+}
+
+pub proof fn ties_are_mutual(seen: [Observation], first: Str, second: Str, criteria: Criteria) {
+  claim judge(seen, first, second, criteria) == judge(seen, second, first, criteria)
+}
