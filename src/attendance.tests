@@ -1,0 +1,68 @@
+import ./helpers { date }
+
+fn present(attendance: Attendance, day: Str, at: Str) -> Text {
+  children = attendance.present_at(date(day), entries.parse_time(at)) else return "not taken"
+  children.join(" ")
+}
+
+fn mistakes_in(text: Str) -> List<Text> {
+  _ = parse(text) catch e {
+    return e.all.map(each => "{each.line_number}: {each.message}")
+  }
+
+  []
+}
+
+test "a child is present from arriving until leaving, with both ends included" {
+  attendance = parse("""
+    # Monday
+    2026-11-02 Alder, Fern (until 12:00), Moss (from 9:30)
+
+    2026-11-02 Fern (from 13:00 until 14:00)  # back from the dentist
+    """)
+  expect present(attendance, "2026-11-02", "9:29") == "Alder Fern"
+  expect present(attendance, "2026-11-02", "09:30") == "Alder Fern Moss"
+  expect present(attendance, "2026-11-02", "12:00") == "Alder Fern Moss"
+  expect present(attendance, "2026-11-02", "12:01") == "Alder Moss"
+  expect present(attendance, "2026-11-02", "13:00") == "Alder Moss Fern"
+  expect present(attendance, "2026-11-02", "14:01") == "Alder Moss"
+  expect present(attendance, "2026-11-03", "10:00") == "not taken"
+}
+
+test "case, spacing and the way that an accent was typed don't make a second child" {
+  attendance = parse("\u{feff}2026-11-02\tZoé  Oak\r\n2026-11-03 ZOE\u{301} oak, ash\r\n")
+  expect attendance.roster([date("2026-11-02").year_month()]) == ["ash", "Zoé Oak"]
+  expect attendance.find_child("zoé oak") == "Zoé Oak"
+  expect attendance.find_child("Zoe Oak") is none
+}
+
+test "the roster has only the children who came in the chosen months" {
+  attendance = parse("2025-11-03 Ash\n2026-10-30 Birch\n2026-11-02 Clover")
+  expect attendance.roster([date("2026-11-02").year_month()]) == ["Clover"]
+}
+
+test "every line with a mistake is reported" {
+  expect mistakes_in("""
+    2026-02-30 Alder
+    2026-11-02 Alder,, Birch
+    2026-11-03 Fern (morning)
+    2026-11-04 Fern (from 13:00 until 9:00)
+    2026-11-05 Fern (until 25:00)
+    2026-11-06 Fern, fern (until 12:00)
+    2026-11-09 9:30 Alder / Birch
+    2026-11-10 Alder
+    """)
+    == [
+      "1: expected a date such as 2026-11-02, but found \"2026-02-30\"",
+      "2: a name is missing",
+      "3: write Fern's hours as (from 9:30), (until 12:00) or (from 9:30 until 12:00)",
+      "4: Fern leaves before arriving",
+      "5: expected a time such as 9:30, but found \"25:00\"",
+      "6: Fern is already listed for that time on 2026-11-06",
+      "7: expected a name, but found \"9:30 Alder / Birch\"",
+    ]
+}
+
+// Padding mustn't turn half a time into a whole one.
+expect entries.parse_time(each("", ":30", "9", "9:3")) fails Problem { .. }
+expect mistakes_in("2026-11-02 A\u{1b}[2J").size == 1

@@ -1,0 +1,50 @@
+// What the attendance file and the notes file have in common: each line is an entry that begins
+// with a date, and goes on with names and times.
+import time
+import unicode
+
+// Why an entry can't be used, in words for the teacher who wrote it.
+pub data Problem { message: Text }
+
+pub data Mistake { line_number: Int, message: Text }
+pub data Mistakes { all: List<Mistake> }
+
+// Passes each entry's date and the rest of its line to `handle`. It goes on after a problem, and
+// fails at the end, so that a whole file can be corrected in one sitting.
+pub fn read_each(text: Str, handle: fn(time.Date, Str) fails Problem) {
+  var mistakes = List<Mistake>()
+  for index, line in text.lines() {
+    entry = unicode.words(line.cut('#').0).join(" ")
+    if entry.is_empty() { continue }
+
+    (first_word, rest) = entry.cut(' ')
+    handle(parse_date(first_word), rest else "") catch problem {
+      mistakes.push(Mistake { line_number: index + 1, message: problem.message })
+    }
+  }
+
+  if not mistakes.is_empty() { fail Mistakes { all: mistakes } }
+}
+
+fn parse_date(word: Str) -> time.Date {
+  time.Date.parse(word)
+    else fail Problem { message: "expected a date such as 2026-11-02, but found \"{word}\"" }
+}
+
+pub fn parse_time(word: Str) -> time.TimeOfDay {
+  time.TimeOfDay.parse(if word.find(':') == 1 { "0{word}" } else { "{word}" })
+    else fail Problem { message: "expected a time such as 9:30, but found \"{word}\"" }
+}
+
+// These have a meaning in one file or the other, so in a name they're a sign of a slip.
+const punctuation = ascii_set("/:()")
+
+pub fn parse_name(text: Str) -> Text {
+  name = text.trim()
+  if name.is_empty() { fail Problem { message: "a name is missing" } }
+  if name.find_in(punctuation) is not none or name.char_list().any(c => c.is_unsafe_to_print()) {
+    fail Problem { message: "expected a name, but found \"{name}\"" }
+  }
+
+  name
+}
