@@ -1,0 +1,43 @@
+// Decides what can be said of one child: how many ties they have, or that it's too soon to tell.
+import ./observation { Observation, tally, times_noted }
+import ./ties { Criteria, judge, meets_threshold }
+
+pub type Standing = unknown(Doubt) | isolated | tied(TieCount)
+
+pub type Doubt =
+  | seldom_noted
+  | few_chances  // The child was noted often enough, but the pairs that would settle it weren't.
+
+pub type TieCount = Int where it >= 1
+
+pub fn assess(seen: [Observation], child: Str, roster: [Text], criteria: Criteria) -> Standing {
+  claim (result == :unknown(:seldom_noted)) == (times_noted(seen, child) < criteria.minimum)
+  claim (result is :tied(_)) == roster.any(other => judge(seen, child, other, criteria) == :tie)
+  claim if result is :tied(count) {
+    count == roster.count(other => judge(seen, child, other, criteria) == :tie)
+  }
+
+  // Nobody is called isolated for having been away, or while the notes point to a playmate.
+  claim if result == :isolated {
+    observation.times_present(seen, child) >= criteria.minimum and every other in roster {
+      if other != child and tally(seen, child, other).together > 0 {
+        not meets_threshold(tally(seen, child, other), criteria)
+      }
+    }
+  }
+
+  if times_noted(seen, child) < criteria.minimum { return :unknown(:seldom_noted) }
+
+  count = roster.count(other => judge(seen, child, other, criteria) == :tie)
+  if count > 0 { return :tied(count) }
+
+  is_compared = roster.any(other => judge(seen, child, other, criteria) == :no_tie)
+  may_have_tie =
+    roster.any(other => other != child and looks_like_tie(seen, child, other, criteria))
+  if is_compared and not may_have_tie { :isolated } else { :unknown(:few_chances) }
+}
+
+fn looks_like_tie(seen: [Observation], child: Str, other: Str, criteria: Criteria) -> Bool {
+  counts = tally(seen, child, other)
+  counts.chances > 0 and counts.percent() >= criteria.threshold
+}
