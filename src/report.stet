@@ -1,0 +1,64 @@
+// Writes a month's findings as text. The children who could be overlooked come first.
+import unicode
+import ./sociogram { Child, Sociogram }
+import ./wording
+
+pub fn write(month: Sociogram) -> Text {
+  "{wording.title(month)}\n{wording.basis(month)}\n"
+    + section("No ties this month", isolated_rows(month))
+    + section("Unknown: too few observations to tell", unknown_rows(month))
+    + section("Children", child_rows(month), [:left, :right, :right, :right])
+    + section("Ties", tie_rows(month), [:left, :right, :right])
+}
+
+// A section with no rows is left out.
+fn section(heading: Str, rows: [List<Text>], alignments: [unicode.Align] = []) -> Text {
+  if rows.is_empty() { return "" }
+  lines = unicode.format_table(rows, alignments).lines().map(line => "  {line.trim_end()}\n")
+  "\n{heading}\n{lines.join("")}"
+}
+
+fn isolated_rows(month: Sociogram) -> List<List<Text>> {
+  month.children.filter(child => child.standing == :isolated).map(child => {
+    if child.closest is some(playmate) {
+      [child.name, "most often with {playmate.name}, {wording.share(playmate.tally)}"]
+    } else {
+      [child.name, "always noted alone"]
+    }
+  })
+}
+
+fn unknown_rows(month: Sociogram) -> List<List<Text>> {
+  var rows = List<List<Text>>()
+  for child in month.children {
+    if child.standing is :unknown(doubt) {
+      rows.push([child.name, wording.why_unknown(child, doubt)])
+    }
+  }
+
+  rows
+}
+
+fn child_rows(month: Sociogram) -> List<List<Text>> {
+  var rows: List<List<Text>> = [["Name", "Here", "Noted", "Ties", "Most often with"]]
+  for child in month.children {
+    tie_count = match child.standing {
+      :unknown(_) => "unknown"
+      :isolated => "0"
+      :tied(count) => "{count}"
+    }
+
+    closest = child.closest.map(each => "{each.name}, {wording.share(each.tally)}") else ""
+    rows.push([child.name, "{child.times_present}", "{child.times_noted}", tie_count, closest])
+  }
+
+  rows
+}
+
+fn tie_rows(month: Sociogram) -> List<List<Text>> {
+  month.ties.sorted_by(tie => -tie.tally.percent()).map(tie => [
+    "{month.children[tie.first].name} and {month.children[tie.second].name}",
+    wording.share(tie.tally),
+    "{tie.tally.percent()}%",
+  ])
+}
