@@ -39,6 +39,9 @@ test "reports on the latest month" with scenarios {
           Fern  here for 1, noted in 1
           Wren  here for 4, noted in 0
 
+        Groups in which every pair is a tie
+          1  Alder, Birch, Clover
+
         Children
           Name    Here  Noted     Ties  Most often with
           Alder      4      4        2  Birch, 2 of 2

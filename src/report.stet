@@ -7,6 +7,7 @@ pub fn write(month: Sociogram) -> Text {
   "{wording.title(month)}\n{wording.basis(month)}\n"
     + section("No ties this month", isolated_rows(month))
     + section("Unknown: too few observations to tell", unknown_rows(month))
+    + section("Groups in which every pair is a tie", group_rows(month), [:right])
     + section("Children", child_rows(month), [:left, :right, :right, :right])
     + section("Ties", tie_rows(month), [:left, :right, :right])
 }
@@ -37,6 +38,10 @@ fn unknown_rows(month: Sociogram) -> List<List<Text>> {
   }
 
   rows
+}
+
+fn group_rows(month: Sociogram) -> List<List<Text>> {
+  List.filled_by(month.groups.size, index => ["{index + 1}", wording.members(month, index)])
 }
 
 fn child_rows(month: Sociogram) -> List<List<Text>> {

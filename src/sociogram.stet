@@ -1,5 +1,6 @@
 // Gathers all that's known about one month. The report and the picture both show one of these.
 import time
+import ./groups
 import ./observation { Observation, Tally, tally, times_noted, times_present }
 import ./standing { Standing }
 import ./ties { Criteria, judge }
@@ -23,6 +24,7 @@ pub data Sociogram {
   observation_count: Size,
   children: List<Child>,
   ties: List<Pair>,
+  groups: List<List<Size>>,  // Their members are positions in `children` too.
 }
 
 pub fn in_month(all: [Observation], month: time.YearMonth) -> List<Observation> {
@@ -45,13 +47,25 @@ pub fn Sociogram.new(
     }
   }
 
+  claim every members in result.groups {
+    every a in members {
+      every b in members {
+        if a < b {
+          judge(in_month(all, month), roster[a], roster[b], criteria) == :tie
+        }
+      }
+    }
+  }
+
   seen = in_month(all, month)
+  pairs = find_ties(seen, roster, criteria)
   Sociogram {
     month,
     criteria,
     observation_count: seen.size,
     children: roster.map(name => describe_child(seen, name, roster, criteria)),
-    ties: find_ties(seen, roster, criteria),
+    ties: pairs,
+    groups: groups.find(roster.size, Set.of(pairs.map(pair => (pair.first, pair.second)))),
   }
 }
 
@@ -69,6 +83,11 @@ fn describe_child(seen: [Observation], name: Str, roster: [Text], criteria: Crit
 }
 
 fn find_ties(seen: [Observation], roster: [Text], criteria: Criteria) -> List<Pair> {
+  claim every pair in result {
+    pair.first < pair.second < roster.size
+      and judge(seen, roster[pair.first], roster[pair.second], criteria) == :tie
+  }
+
   var pairs = List<Pair>()
   for first in 0..roster.size {
     for second in first + 1..roster.size {

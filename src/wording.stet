@@ -24,3 +24,7 @@ pub fn why_unknown(child: Child, doubt: Doubt) -> Text {
     :few_chances => "too little is known of possible playmates"
   }
 }
+
+pub fn members(month: Sociogram, group: Size) -> Text {
+  month.groups[group].map(member => month.children[member].name).join(", ")
+}
