@@ -57,8 +57,10 @@ fn study(options: Options) -> Sociogram {
     fail Failure { trouble: :bad_input, messages: ["the attendance has no days in {month}"] }
   }
 
+  // A child who came last month and has been away since is still on the roster, as unknown.
+  roster = register.roster([month, month.plus_months(-1) else month])
   criteria = Criteria { threshold: options.threshold, minimum: options.minimum }
-  Sociogram(observations, register.roster([month]), month, criteria)
+  Sociogram(observations, roster, month, criteria)
 }
 
 fn run(options: Options) {

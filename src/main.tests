@@ -31,6 +31,7 @@ test "reports on the latest month" with scenarios {
       stdout: """
         Playmate circles, November 2026
         4 observations. A tie is a pair who played together in at least 50% of their chances.
+        Compared with 2 observations in October.
 
         No ties this month
           Moss  most often with Alder, 1 of 4
@@ -53,8 +54,11 @@ test "reports on the latest month" with scenarios {
 
         Ties
           Alder and Birch   2 of 2  100%
-          Alder and Clover  2 of 4   50%
-          Birch and Clover  1 of 2   50%
+          Alder and Clover  2 of 4   50%  new (0 of 2 in October)
+          Birch and Clover  1 of 2   50%  new (0 of 2 in October)
+
+        No longer ties
+          Clover and Moss  0 of 4  0%  was 2 of 2 in October
 
         """,
     }
@@ -65,6 +69,8 @@ test "an earlier month can be chosen" with scenarios {
   with_tool(() => {
     printed = run_command("here notes --month 2026-10 --min-observations 2").stdout
     expect printed.starts_with("Playmate circles, October 2026\n2 observations.")
+    expect printed.contains("September has no notes to compare with.")
+      and not printed.contains("new")
     expect printed.contains("Clover and Moss  2 of 2  100%") and not printed.contains("Fern")
   })
 }
@@ -73,6 +79,14 @@ test "a month with attendance and no notes has only unknown children" with scena
   with_tool(() => {
     printed = run_command("here empty --month 2026-11").stdout
     expect printed.count("not here for any observation") == 6 and not printed.contains("No ties")
+  })
+}
+
+test "a child who has been away all month isn't forgotten" with scenarios {
+  with_tool(() => {
+    scenarios.write_file("here", "2026-11-30 Ash\n2026-12-01 Birch, Fern\n2027-01-04 Fern")
+    printed = run_command("here empty --month 2027-01").stdout
+    expect printed.contains("Birch  not here for any observation") and not printed.contains("Ash")
   })
 }
 

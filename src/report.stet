@@ -1,15 +1,16 @@
 // Writes a month's findings as text. The children who could be overlooked come first.
 import unicode
-import ./sociogram { Child, Sociogram }
+import ./sociogram { Pair, Sociogram }
 import ./wording
 
 pub fn write(month: Sociogram) -> Text {
-  "{wording.title(month)}\n{wording.basis(month)}\n"
+  "{wording.title(month)}\n{wording.basis(month)}\n{wording.comparison(month)}\n"
     + section("No ties this month", isolated_rows(month))
     + section("Unknown: too few observations to tell", unknown_rows(month))
     + section("Groups in which every pair is a tie", group_rows(month), [:right])
     + section("Children", child_rows(month), [:left, :right, :right, :right])
-    + section("Ties", tie_rows(month), [:left, :right, :right])
+    + section("Ties", pair_rows(month, month.ties), [:left, :right, :right])
+    + section("No longer ties", pair_rows(month, month.faded), [:left, :right, :right])
 }
 
 // A section with no rows is left out.
@@ -60,10 +61,11 @@ fn child_rows(month: Sociogram) -> List<List<Text>> {
   rows
 }
 
-fn tie_rows(month: Sociogram) -> List<List<Text>> {
-  month.ties.sorted_by(tie => -tie.tally.percent()).map(tie => [
-    "{month.children[tie.first].name} and {month.children[tie.second].name}",
-    wording.share(tie.tally),
-    "{tie.tally.percent()}%",
+fn pair_rows(month: Sociogram, pairs: [Pair]) -> List<List<Text>> {
+  pairs.sorted_by(pair => -pair.tally.percent()).map(pair => [
+    wording.names(month, pair),
+    wording.share(pair.tally),
+    "{pair.tally.percent()}%",
+    wording.change(month, pair),
   ])
 }

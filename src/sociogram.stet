@@ -3,7 +3,7 @@ import time
 import ./groups
 import ./observation { Observation, Tally, tally, times_noted, times_present }
 import ./standing { Standing }
-import ./ties { Criteria, judge }
+import ./ties { Change, Criteria, judge }
 
 pub data Child {
   name: Text,
@@ -16,14 +16,16 @@ pub data Child {
 pub data Playmate { name: Text, tally: Tally }
 
 // `first` and `second` are positions in the sociogram's `children`.
-pub data Pair { first: Size, second: Size, tally: Tally }
+pub data Pair { first: Size, second: Size, tally: Tally, previous: Tally, change: Change }
 
 pub data Sociogram {
   month: time.YearMonth,
   criteria: Criteria,
   observation_count: Size,
+  previous_observation_count: Size,
   children: List<Child>,
   ties: List<Pair>,
+  faded: List<Pair>,
   groups: List<List<Size>>,  // Their members are positions in `children` too.
 }
 
@@ -32,6 +34,14 @@ pub fn in_month(all: [Observation], month: time.YearMonth) -> List<Observation> 
     == all.filter(each => each.date.year == month.year and each.date.month == month.month)
 
   all.filter(each => each.date.year_month() == month)
+}
+
+pub fn in_month_before(all: [Observation], month: time.YearMonth) -> List<Observation> {
+  claim result == all.filter(
+    each => each.date.year * 12 + each.date.month == month.year * 12 + month.month - 1
+  )
+
+  all.filter(each => each.date.year_month().months_until(month) == 1)
 }
 
 pub fn Sociogram.new(
@@ -57,15 +67,26 @@ pub fn Sociogram.new(
     }
   }
 
+  claim every tie in result.ties {
+    judge(in_month(all, month), roster[tie.first], roster[tie.second], criteria) == :tie
+      and (tie.change == :new)
+        == (judge(in_month_before(all, month), roster[tie.first], roster[tie.second], criteria)
+          == :no_tie)
+  }
+
   seen = in_month(all, month)
-  pairs = find_ties(seen, roster, criteria)
+  earlier = in_month_before(all, month)
+  pairs = find_pairs(seen, earlier, roster, criteria)
+  current = pairs.filter(pair => pair.change != :faded)
   Sociogram {
     month,
     criteria,
     observation_count: seen.size,
+    previous_observation_count: earlier.size,
     children: roster.map(name => describe_child(seen, name, roster, criteria)),
-    ties: pairs,
-    groups: groups.find(roster.size, Set.of(pairs.map(pair => (pair.first, pair.second)))),
+    ties: current,
+    faded: pairs.filter(pair => pair.change == :faded),
+    groups: groups.find(roster.size, Set.of(current.map(pair => (pair.first, pair.second)))),
   }
 }
 
@@ -82,20 +103,43 @@ fn describe_child(seen: [Observation], name: Str, roster: [Text], criteria: Crit
   }
 }
 
-fn find_ties(seen: [Observation], roster: [Text], criteria: Criteria) -> List<Pair> {
+// Lists the pairs that are ties now, or whose tie has faded.
+fn find_pairs(
+  seen: [Observation],
+  earlier: [Observation],
+  roster: [Text],
+  criteria: Criteria,
+) -> List<Pair> {
   claim every pair in result {
     pair.first < pair.second < roster.size
-      and judge(seen, roster[pair.first], roster[pair.second], criteria) == :tie
+      and change_of(seen, earlier, roster[pair.first], roster[pair.second], criteria) == pair.change
   }
 
   var pairs = List<Pair>()
-  for first in 0..roster.size {
+  for first, a in roster {
     for second in first + 1..roster.size {
-      if judge(seen, roster[first], roster[second], criteria) == :tie {
-        pairs.push(Pair { first, second, tally: tally(seen, roster[first], roster[second]) })
-      }
+      b = roster[second]
+      change = change_of(seen, earlier, a, b, criteria) else continue
+      pairs.push(Pair {
+        first,
+        second,
+        tally: tally(seen, a, b),
+        previous: tally(earlier, a, b),
+        change,
+      })
     }
   }
 
   pairs
+}
+
+fn change_of(
+  seen: [Observation],
+  earlier: [Observation],
+  a: Str,
+  b: Str,
+  criteria: Criteria,
+) -> Change? {
+  previous = if earlier.is_empty() { none } else { some(judge(earlier, a, b, criteria)) }
+  ties.compare(previous, judge(seen, a, b, criteria))
 }

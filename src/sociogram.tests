@@ -21,3 +21,35 @@ test "a child with no ties still has a closest playmate, if they ever had compan
   month = november(looks(["ab c d", "ab c d", "a bc d"]))
   expect month.children.map(child => child.closest?.name else "nobody") == ["b", "a", "b", "nobody"]
 }
+
+fn changes(pairs: [Pair]) -> List<(Int, Int, Change)> {
+  pairs.map(pair => (pair.first, pair.second, pair.change))
+}
+
+test "a tie is new only if the previous month shows that it wasn't one" {
+  month = november(looks(["ab c", "ab c"], "2026-10-31") + looks(["abcd", "abcd"]))
+  expect changes(month.ties) == [
+    (0, 1, :kept),
+    (0, 2, :new),
+    (0, 3, :perhaps_new),
+    (1, 2, :new),
+    (1, 3, :perhaps_new),
+    (2, 3, :perhaps_new),
+  ]
+}
+
+test "a tie doesn't fade because one of the pair was away" {
+  month = november(looks(["ab cd", "ab cd"], "2026-10-01") + looks(["a b c", "a b c"]))
+  expect month.ties.is_empty()
+  expect changes(month.faded) == [(0, 1, :faded)]
+}
+
+test "a month after a gap isn't compared with an older one" {
+  month = november(looks(["a b", "a b"], "2026-09-30") + looks(["ab", "ab"]))
+  expect changes(month.ties) == [(0, 1, :not_compared)]
+}
+
+test "the month before January is December" {
+  all = looks(["a"], "2026-12-31") + looks(["b"], "2027-12-01") + looks(["c"], "2027-01-01")
+  expect in_month_before(all, date("2027-01-09").year_month()) == all[..1]
+}

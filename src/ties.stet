@@ -42,3 +42,21 @@ pub fn judge(seen: [Observation], first: Str, second: Str, criteria: Criteria) -
 pub proof fn ties_are_mutual(seen: [Observation], first: Str, second: Str, criteria: Criteria) {
   claim judge(seen, first, second, criteria) == judge(seen, second, first, criteria)
 }
+
+// How a pair has changed since the previous month.
+pub type Change =
+  | kept
+  | new
+  | perhaps_new   // The previous month has too few observations of this pair.
+  | not_compared  // The previous month has no observations at all.
+  | faded         // It was a tie, and is now known not to be.
+
+// Returns none if there's nothing to show: no tie now, and none that's known to have faded.
+pub table compare(previous: Verdict?, now: Verdict) -> Change? {
+  none           | :tie    => :not_compared
+  some(:tie)     | :tie    => :kept
+  some(:no_tie)  | :tie    => :new
+  some(:unknown) | :tie    => :perhaps_new
+  some(:tie)     | :no_tie => :faded
+  _              | _       => none
+}

@@ -1,10 +1,12 @@
 // Phrases that the report and the picture share, so that the two always agree.
 import time
 import ./observation { Tally }
-import ./sociogram { Child, Sociogram }
+import ./sociogram { Child, Pair, Sociogram }
 import ./standing { Doubt }
 
-pub fn month_name(month: time.YearMonth) -> Str { time.month_names[month.month - 1] }
+fn month_name(month: time.YearMonth) -> Str { time.month_names[month.month - 1] }
+
+pub fn previous_month(month: Sociogram) -> Str { time.month_names[(month.month.month + 10) % 12] }
 
 pub fn title(month: Sociogram) -> Text {
   "Playmate circles, {month_name(month.month)} {month.month.year}"
@@ -27,4 +29,27 @@ pub fn why_unknown(child: Child, doubt: Doubt) -> Text {
 
 pub fn members(month: Sociogram, group: Size) -> Text {
   month.groups[group].map(member => month.children[member].name).join(", ")
+}
+
+pub fn names(month: Sociogram, pair: Pair) -> Text {
+  "{month.children[pair.first].name} and {month.children[pair.second].name}"
+}
+
+pub fn comparison(month: Sociogram) -> Text {
+  if month.previous_observation_count == 0 {
+    "{previous_month(month)} has no notes to compare with."
+  } else {
+    count = month.previous_observation_count.with_noun("observation", "observations")
+    "Compared with {count} in {previous_month(month)}."
+  }
+}
+
+pub fn change(month: Sociogram, pair: Pair) -> Text {
+  before = "{share(pair.previous)} in {previous_month(month)}"
+  match pair.change {
+    :kept | :not_compared => ""
+    :new => "new ({before})"
+    :perhaps_new => "perhaps new (too few observations in {previous_month(month)})"
+    :faded => "was {before}"
+  }
 }
