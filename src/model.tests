@@ -1,0 +1,101 @@
+// Compares the findings, from the text of the two files onward, with a plain reading of the rules.
+import ./attendance
+import ./helpers { date }
+import ./notes
+import ./sociogram { Sociogram }
+import ./ties { Criteria }
+
+type Spot = away | gone_home | unnoticed | sandpit | stream
+
+// Where each child is at the day's one observation.
+type Day = [Spot; 4]
+type Threshold = Int where 1 <= it <= 100
+type Minimum = Int where 1 <= it <= 3
+
+const names: List<Text> = ["Ash", "Birch", "Clover", "Dove"]
+
+// A fifth child, who is outside the comparison, keeps any line from being empty.
+fn write_month(month: Str, days: [Day], edit register: Text, edit jottings: Text) {
+  for index, day in days {
+    today = "{month}-{(index + 1).zero_pad(2)}"
+    register.add("{today} Zed\n")
+    jottings.add("{today} 13:00 Zed\n")
+    for child, spot in day {
+      if spot == :gone_home {
+        register.add("{today} {names[child]} (until 12:00)\n")
+      } else if spot != :away {
+        register.add("{today} {names[child]}\n")
+      }
+    }
+
+    for place in [Spot.sandpit, Spot.stream] {
+      there = [0, 1, 2, 3].filter(child => day[child] == place).map(child => names[child])
+      if not there.is_empty() { jottings.add("{today} 13:00 {there.join(", ")}\n") }
+    }
+  }
+}
+
+fn is_here(spot: Spot) -> Bool { spot is not :away | :gone_home }
+fn is_seen(spot: Spot) -> Bool { spot is :sandpit | :stream }
+fn noted(days: [Day], a: Int) -> Int { days.count(day => is_seen(day[a])) }
+
+fn chances(days: [Day], a: Int, b: Int) -> Int {
+  days.count(day => is_here(day[a]) and is_here(day[b]))
+}
+
+fn shared(days: [Day], a: Int, b: Int) -> Int {
+  days.count(day => is_seen(day[a]) and day[a] == day[b])
+}
+
+// Returns none if there's too little to go on.
+fn is_tie(days: [Day], a: Int, b: Int, threshold: Int, minimum: Int) -> Bool? {
+  if [noted(days, a), noted(days, b), chances(days, a, b)].any(n => n < minimum) { return none }
+  shared(days, a, b) * 100 >= threshold * chances(days, a, b)
+}
+
+test "the findings match a plain reading of the rules" (
+  october: [Day; 8],
+  november: [Day; 8],
+  threshold: Threshold,
+  minimum: Minimum,
+) {
+  var register_text = "", notes_text = ""
+  write_month("2026-11", november, edit register_text, edit notes_text)
+  write_month("2026-10", october, edit register_text, edit notes_text)
+  observations = notes.parse(notes_text, attendance.parse(register_text))
+  month =
+    Sociogram(observations, names, date("2026-11-01").year_month(), Criteria { threshold, minimum })
+
+  var expected = List<Text>(), tie_counts = [0; 4]
+  for a in 0..4 {
+    for b in a + 1..4 {
+      if is_tie(november, a, b, threshold, minimum) != true { continue }
+      change = match is_tie(october, a, b, threshold, minimum) {
+        some(true) => "kept"
+        some(false) => "new"
+        none => "perhaps_new"
+      }
+
+      expected.push("{a}-{b} {shared(november, a, b)}/{chances(november, a, b)} {change}")
+      tie_counts[a] += 1
+      tie_counts[b] += 1
+    }
+  }
+
+  expect month.ties.map(tie => {
+    "{tie.first}-{tie.second} {tie.tally.together}/{tie.tally.chances} {tie.change.name}"
+  }) == expected
+
+  for a, child in month.children {
+    others = [0, 1, 2, 3].filter(b => b != a and chances(november, a, b) > 0)
+    is_isolated = others.any(b => is_tie(november, a, b, threshold, minimum) == false)
+      and others.all(b => shared(november, a, b) * 100 < threshold * chances(november, a, b))
+    expect child.times_noted == noted(november, a)
+    expect child.times_present == chances(november, a, a)
+    match child.standing {
+      :tied(count) => { expect count == tie_counts[a] }
+      :isolated => { expect is_isolated }
+      :unknown(_) => { expect tie_counts[a] == 0 and not is_isolated }
+    }
+  }
+}
