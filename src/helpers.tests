@@ -1,5 +1,7 @@
 import time
 import ./observation { Activity, Observation }
+import ./sociogram { Sociogram }
+import ./ties { Criteria }
 
 pub fn date(text: Str) -> time.Date { time.Date.parse(text) else panic("that isn't a date") }
 
@@ -16,4 +18,17 @@ pub fn looks(shorthands: [Str], day: Str = "2026-11-02") -> List<Observation> {
 
     Observation { date: date(day), present }
   })
+}
+
+// A game between two of the ten children in `class_with`.
+pub type Pupil = Int where 0 <= it <= 9
+pub data Game { first: Pupil, second: Pupil }
+
+// Each game makes a tie. A child who is in none is unknown, and one who only plays with themselves
+// is isolated.
+pub fn class_with(games: [Game]) -> Sociogram {
+  names: List<Text> = ["a", "b", "c", "d", "e", "f", "g", "h", "i", "j"]
+  shorthands = games.map(game => "?abcdefghij {names[game.first]}{names[game.second]}")
+  seen = looks(shorthands.map(shorthand => shorthand[..]))
+  Sociogram(seen, names, date("2026-11-01").year_month(), Criteria { threshold: 1, minimum: 1 })
 }

@@ -8,7 +8,11 @@ pub type Doubt =
   | seldom_noted
   | few_chances  // The child was noted often enough, but the pairs that would settle it weren't.
 
-pub type TieCount = Int where it >= 1
+pub type TieCount = Size where it >= 1
+
+pub fn Standing.tie_count(self) -> Size {
+  if self is :tied(count) { count } else { 0 }
+}
 
 pub fn assess(seen: [Observation], child: Str, roster: [Text], criteria: Criteria) -> Standing {
   claim (result == :unknown(:seldom_noted)) == (times_noted(seen, child) < criteria.minimum)

@@ -1,0 +1,111 @@
+// Places the children on the rings, each in a wedge of their own. Lengths are in pixels from the
+// center, and angles are in radians, clockwise from the top.
+import math { tau }
+import unicode
+import vectors { Vec2, vec2 }
+import unicode/wrapping
+import ./rings { Rings }
+import ./seating { Bond }
+import ./sociogram { Sociogram }
+
+pub type Point = Vec2<F64>
+
+pub const line_height = 14.0
+pub const margin = 11.0  // The room that's kept around each child's disc, for outlines.
+
+const column_width = 7.2  // SVG can't measure text, so this is a generous average for one letter.
+const smallest_disc = 27.0
+
+pub data Seat { child: Size, ring: Int, start: F64, end: F64, center: Point }
+
+pub data Layout {
+  rings: Rings,
+  disc: F64,  // The radius of every child's disc. They're alike, so that size implies nothing.
+  inner_orbit: F64,  // How far from the center the children on ring 0 are.
+  seats: List<Seat>,  // An unknown child has no seat, since every ring says something.
+}
+
+pub fn polar(radius: F64, angle: F64) -> Point { vec2(radius * angle.sin(), -radius * angle.cos()) }
+
+pub fn text_width(text: Str) -> F64 { F64(unicode.display_width(text)) * column_width }
+
+pub fn name_lines(name: Str) -> List<Text> {
+  wrapping.at_spaces(name, 2.0 * smallest_disc, word => text_width(word))
+}
+
+fn disc_to_fit(name: Str) -> F64 {
+  lines = name_lines(name)
+  height = F64(lines.size) * line_height
+  var radius = smallest_disc
+  for line in lines {
+    radius = max(radius, vec2(text_width(line), height).length() / 2.0 + 2.0)
+  }
+
+  radius
+}
+
+pub fn Layout.ring_width(self) -> F64 { 2.0 * @disc + margin }
+pub fn Layout.orbit(self, ring: Int) -> F64 { @inner_orbit + F64(ring) * @ring_width() }
+pub fn Layout.outer_edge(self, ring: Int) -> F64 { @orbit(ring) + @ring_width() / 2.0 }
+
+pub fn Layout.center_of(self, child: Size) -> Point {
+  seat = @seats.first_where(each => each.child == child) else panic("a child with a tie has a seat")
+  seat.center
+}
+
+// The narrowest wedge that holds a disc and its margin on this ring.
+fn Layout.wedge_needed(self, ring: Int) -> F64 { 2.0 * ((@disc + margin) / @orbit(ring)).asin() }
+
+// The rings' labels get a wedge at the top, like a child on ring 0.
+fn Layout.spare_angle(self, occupied: [Int]) -> F64 {
+  tau - @wedge_needed(0) - occupied.sum(ring => @wedge_needed(ring))
+}
+
+fn seating_order(month: Sociogram) -> List<Size> {
+  claim every index, child in month.children {
+    result.count_of(index) == if child.standing is :unknown(_) { 0 } else { 1 }
+  }
+
+  everyone: List<Size> = List.filled_by(month.children.size, child => child)
+  known = everyone.filter(child => month.children[child].standing is not :unknown(_))
+  bonds = month.ties.map(tie => Bond {
+    first: tie.first,
+    second: tie.second,
+    strength: tie.tally.percent(),
+  })
+
+  seating.arrange(month.children.size, known, bonds)
+}
+
+pub fn Layout.new(month: Sociogram) -> Layout {
+  claim result.seats.map(seat => seat.child) == seating_order(month)
+  claim every seat in result.seats {
+    seat.ring == result.rings.ring_for(month.children[seat.child].standing.tie_count())
+  }
+
+  order = seating_order(month)
+  tie_counts = order.map(child => month.children[child].standing.tie_count())
+  rings = Rings(tie_counts.max() else 0)
+  occupied = tie_counts.map(count => rings.ring_for(count))
+
+  var disc = smallest_disc
+  for child in order { disc = max(disc, disc_to_fit(month.children[child].name)) }
+
+  // The rings widen until there's room for everyone, so that no two discs can overlap.
+  var layout = Layout { rings, disc, inner_orbit: 2.5 * disc, seats: [] }
+  while layout.spare_angle(occupied) < 0.0 { layout.inner_orbit += 2.0 }
+
+  extra = layout.spare_angle(occupied) / F64(order.size + 1)
+  var start = (layout.wedge_needed(0) + extra) / 2.0
+  for position, child in order {
+    invariant layout.seats.map(seat => seat.child) == order[..position]
+
+    ring = occupied[position]
+    end = start + layout.wedge_needed(ring) + extra
+    center = polar(layout.orbit(ring), (start + end) / 2.0)
+    layout.seats.push(Seat { child, ring, start, end, center })
+    start = end
+  }
+
+  layout
+}
