@@ -1,10 +1,11 @@
-// The command: it reads the two files, and prints the report.
+// The command: it reads the two files, prints the report and saves the picture.
 import cli
 import io
 import time
 import ./attendance
 import ./entries { Mistakes }
 import ./notes
+import ./picture
 import ./report
 import ./sociogram { Sociogram }
 import ./ties { Criteria }
@@ -13,6 +14,7 @@ import ./ties { Criteria }
 data Options {
   attendance: cli.File,          // lines such as: 2026-11-02 Alder, Birch, Fern (until 12:00)
   notes: cli.File,               // lines such as: 2026-11-02 9:30 Alder, Birch / Fern
+  svg: cli.File?,                // where to save the picture
   month: time.YearMonth?,        // the month to show, if not the latest in the notes
   threshold: ties.Percent = 25,  // how much of a pair's chances it takes to make a tie
   minimum: ties.Minimum = 5,     // how many observations it takes to judge a child or a pair
@@ -21,6 +23,7 @@ data Options {
 Options is cli.Cli {
   attendance as "ATTENDANCE",
   notes as "NOTES",
+  svg as "--svg FILE",
   month as "--month YYYY-MM",
   threshold as "--threshold PERCENT",
   minimum as "--min-observations N"
@@ -28,6 +31,7 @@ Options is cli.Cli {
 
 table Trouble | exit_code: u8 {
   bad_input   | 1
+  bad_option  | 2
   cannot_read | 2
   cannot_save | 3
 }
@@ -63,8 +67,27 @@ fn study(options: Options) -> Sociogram {
   Sociogram(observations, roster, month, criteria)
 }
 
+fn save_picture(month: Sociogram, file: cli.File, inputs: [cli.File]) {
+  for input in inputs {
+    if io.is_same_file(file.path(), input.path()) {
+      fail Failure {
+        trouble: :bad_option,
+        messages: ["the picture would overwrite {input.text()}"],
+      }
+    }
+  }
+
+  io.save_or_print(file.path(), add => add(picture.draw(month)))
+}
+
 fn run(options: Options) {
   month = study(options)
+  if options.svg is some(file) {
+    save_picture(month, file, [options.attendance, options.notes]) catch io.Error(e) {
+      fail Failure { trouble: :cannot_save, messages: [e.unquoted()] }
+    }
+  }
+
   io.with_stdout(add => add(report.write(month))) catch e {
     fail Failure { trouble: :cannot_save, messages: ["the report is incomplete: {e.unquoted()}"] }
   }

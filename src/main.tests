@@ -104,6 +104,18 @@ test "mistakes are reported with their file and line" with scenarios {
   })
 }
 
+test "saves the picture, but never over one of the inputs" with scenarios {
+  with_tool(() => {
+    expect run_command("here notes --svg out.svg") == run_command("here notes")
+    expect (scenarios.read_file("out.svg") else "").ends_with("</svg>\n")
+    expect run_command("here notes --svg ./notes")
+      == refusal(2, ["the picture would overwrite notes"])
+    expect run_command("here notes --svg here") == refusal(2, ["the picture would overwrite here"])
+    expect scenarios.read_file("notes") == notes_text
+    expect run_command("here notes --svg lost/out.svg").exit_code == 3
+  })
+}
+
 test "options outside their ranges are refused" with scenarios {
   option = each("--threshold 0", "--threshold 101", "--min-observations 0", "--month 2026-13")
   with_tool(() => { expect run_command("here notes {option}").exit_code == 2 })

@@ -19,10 +19,14 @@ pub fn basis(month: Sociogram) -> Text {
 
 pub fn share(tally: Tally) -> Text { "{tally.together} of {tally.chances}" }
 
+pub fn sightings(child: Child) -> Text {
+  "here for {child.times_present}, noted in {child.times_noted}"
+}
+
 pub fn why_unknown(child: Child, doubt: Doubt) -> Text {
   match doubt {
     :seldom_noted if child.times_present == 0 => "not here for any observation"
-    :seldom_noted => "here for {child.times_present}, noted in {child.times_noted}"
+    :seldom_noted => sightings(child)
     :few_chances => "too little is known of possible playmates"
   }
 }

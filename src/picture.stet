@@ -1,0 +1,86 @@
+// Draws a month as an SVG.
+import markup
+import vectors { vec2 }
+import ./layout { Layout, Seat, polar }
+import ./panel { Panel }
+import ./pens { coordinates, faint_ink, ink, number, paper }
+import ./sociogram { Pair, Sociogram }
+import ./wording
+
+const border = 32.0
+const header_height = 112.0
+const smallest_radius = 170.0  // With the panel, this leaves room for the header's text.
+
+pub fn draw(month: Sociogram) -> Text {
+  plan = Layout(month)
+  side = Panel(month)
+  radius = max(plan.outer_edge(plan.rings.last), smallest_radius)
+  side_left = 2.0 * (border + radius)
+  width = number(side_left + side.width + border)
+  height = number(header_height + max(2.0 * radius, side.height) + border)
+
+  svg: Html = """
+    <svg xmlns="http://www.w3.org/2000/svg" width="{width}" height="{height}" viewBox="0 0 {width} {height}" font-family="Helvetica, Arial, sans-serif" font-size="13">
+    <title>{wording.title(month)}</title>
+    <rect width="100%" height="100%" fill="{paper}"/>
+    <g transform="translate({number(border)} 0)" fill="{faint_ink}">
+    <text y="48" font-size="26" font-weight="bold" fill="{ink}">{wording.title(month)}</text>
+    <text y="72">{wording.basis(month)}</text>
+    <text y="90">{wording.comparison(month)}</text>
+    </g>
+    <g transform="translate({number(border + radius)} {number(header_height + radius)})">
+    {draw_rings(plan)}{plan.seats.map(seat => draw_wedge(plan, seat))}
+    {month.ties.map(tie => draw_tie(month, plan, tie))}
+    {plan.seats.map(seat => draw_child(month, plan, seat))}</g>
+    <g transform="translate({number(side_left)} {number(header_height)})">
+    {side.parts}</g>
+    </svg>
+
+    """
+  svg.xml()
+}
+
+// From the outermost ring inward.
+const ring_colors: [Str; 5] = ["#f3f1e6", "#e9eedc", "#dfe9d1", "#d4e3c6", "#c9ddbb"]
+
+fn draw_rings(plan: Layout) -> List<Html> {
+  var parts = List<Html>()
+  for ring in reverse 0..=plan.rings.last {
+    parts.push("""
+      <circle r="{number(plan.outer_edge(ring))}" fill="{ring_colors[plan.rings.last - ring]}" stroke="#c3cbb8"/>
+      {pens.centered([plan.rings.label(ring)], vec2(0.0, -plan.orbit(ring)), faint_ink)}
+
+      """)
+  }
+
+  parts.push("""
+    <circle r="{number(plan.outer_edge(-1))}" fill="{paper}" stroke="#c3cbb8"/>
+
+    """)
+  parts
+}
+
+fn draw_wedge(plan: Layout, seat: Seat) -> Html {
+  (inner, outer) = (plan.outer_edge(-1), plan.outer_edge(plan.rings.last))
+  sides = [seat.start, seat.end].map(
+    angle => "M{coordinates(polar(inner, angle))} L{coordinates(polar(outer, angle))}"
+  )
+  """
+    <path d="{sides.join(" ")}" stroke="{paper}" stroke-width="1.5"/>
+
+    """
+}
+
+fn draw_tie(month: Sociogram, plan: Layout, tie: Pair) -> Html {
+  path = "M{coordinates(plan.center_of(tie.first))} L{coordinates(plan.center_of(tie.second))}"
+  tooltip = "{wording.names(month, tie)}: {wording.share(tie.tally)} {wording.change(month, tie)}"
+  pens.tie_line(path, tie.change, 1.0 + F64(tie.tally.percent()) / 18.0, tooltip.trim())
+}
+
+fn draw_child(month: Sociogram, plan: Layout, seat: Seat) -> Html {
+  child = month.children[seat.child]
+  """
+    <g class="child"><title>{child.name}: {wording.sightings(child)}</title><circle cx="{number(seat.center.x)}" cy="{number(seat.center.y)}" r="{number(plan.disc)}" fill="#ffffff" stroke="{ink}" stroke-width="1.2"/>{pens.centered(layout.name_lines(child.name), seat.center)}</g>
+
+    """
+}
