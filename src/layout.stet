@@ -53,6 +53,10 @@ pub fn Layout.center_of(self, child: Size) -> Point {
   seat.center
 }
 
+pub fn Layout.centers_except(self, children: [Size]) -> List<Point> {
+  @seats.filter(seat => not children.has(seat.child)).map(seat => seat.center)
+}
+
 // The narrowest wedge that holds a disc and its margin on this ring.
 fn Layout.wedge_needed(self, ring: Int) -> F64 { 2.0 * ((@disc + margin) / @orbit(ring)).asin() }
 

@@ -1,6 +1,7 @@
 // Draws a month as an SVG.
 import markup
 import vectors { vec2 }
+import ./curves
 import ./layout { Layout, Seat, polar }
 import ./panel { Panel }
 import ./pens { coordinates, faint_ink, ink, number, paper }
@@ -72,7 +73,10 @@ fn draw_wedge(plan: Layout, seat: Seat) -> Html {
 }
 
 fn draw_tie(month: Sociogram, plan: Layout, tie: Pair) -> Html {
-  path = "M{coordinates(plan.center_of(tie.first))} L{coordinates(plan.center_of(tie.second))}"
+  others = plan.centers_except([tie.first, tie.second])
+  curve =
+    curves.route(plan.center_of(tie.first), plan.center_of(tie.second), others, plan.disc + 7.0)
+  path = "M{coordinates(curve.from)} Q{coordinates(curve.control)} {coordinates(curve.to)}"
   tooltip = "{wording.names(month, tie)}: {wording.share(tie.tally)} {wording.change(month, tie)}"
   pens.tie_line(path, tie.change, 1.0 + F64(tie.tally.percent()) / 18.0, tooltip.trim())
 }
