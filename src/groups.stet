@@ -68,3 +68,19 @@ fn grow(
     tried.push(child)
   }
 }
+
+// Picks up to `limit` groups to draw, by their positions. Each is the one with the most children
+// who aren't in any so far, so that variations on one large group can't crowd out a small one.
+pub fn choose_to_draw(groups: [List<Size>], limit: Size) -> List<Size> {
+  var left: List<Size> = List.filled_by(groups.size, index => index)
+  var chosen = List<Size>(), covered = Set<Size>()
+  while chosen.size < limit {
+    best =
+      left.find_min_by(index => -groups[index].count(child => not covered.has(child))) else break
+    index = left.remove(best)
+    covered.extend(groups[index])
+    chosen.push(index)
+  }
+
+  chosen.sorted()
+}

@@ -8,6 +8,12 @@ test "friends of friends aren't a group" {
   expect find(4, ties).is_empty()
 }
 
+test "when not every group can be drawn, a small one isn't crowded out" {
+  groups: List<List<Size>> = [[0, 1, 2, 3], [0, 1, 2, 4], [5, 6, 7]]
+  expect choose_to_draw(groups, 2) == [0, 2]
+  expect choose_to_draw(groups, 8) == [0, 1, 2]
+}
+
 // The slow way: try every subset of the children.
 fn by_subsets(child_count: Size, ties: Ties) -> List<List<Size>> {
   var subsets: List<List<Size>> = [[]]

@@ -11,7 +11,7 @@ import ./sociogram { Sociogram }
 pub type Point = Vec2<F64>
 
 pub const line_height = 14.0
-pub const margin = 11.0  // The room that's kept around each child's disc, for outlines.
+pub const margin = 15.0  // The room that is kept around each disc, for outlines and ties.
 
 const column_width = 7.2  // SVG can't measure text, so this is a generous average for one letter.
 const smallest_disc = 27.0

@@ -1,8 +1,9 @@
-// Draws the column beside the rings, which has the unknown children and the key.
+// Draws the column beside the rings, which has the unknown children, the groups and the key.
 import markup
+import vectors { vec2 }
 import unicode/wrapping
 import ./layout
-import ./pens { faint_ink, ink, number }
+import ./pens { Outlined, faint_ink, ink, number }
 import ./sociogram { Sociogram }
 import ./ties { Change }
 import ./wording
@@ -18,9 +19,10 @@ const symbol_width = 42.0
 const wrap_width = 270.0
 const row_height = 17.0
 
-pub fn Panel.new(month: Sociogram) -> Panel {
+pub fn Panel.new(month: Sociogram, outlined: [Outlined]) -> Panel {
   var panel = Panel {}
   panel.add_unknown_children(month)
+  panel.add_groups(month, outlined)
   panel.add_key(month)
   panel
 }
@@ -68,6 +70,20 @@ fn Panel.add_unknown_children(edit self, month: Sociogram) {
     if child.standing is :unknown(doubt) {
       @add_entry(symbol, child.name, wording.why_unknown(child, doubt))
     }
+  }
+}
+
+fn Panel.add_groups(edit self, month: Sociogram, outlined: [Outlined]) {
+  if outlined.is_empty() { return }
+
+  @add_heading("Groups in which every pair is a tie")
+  for each in outlined {
+    @add_entry(pens.badge(each, vec2(0.0, 0.0)), wording.members(month, each.group))
+  }
+
+  left_out = month.groups.size - outlined.size
+  if left_out > 0 {
+    @add_entry("", "", "The report has {left_out.with_noun("more group", "more groups")}.")
   }
 }
 

@@ -7,6 +7,14 @@ pub const paper = "#fcfaf4"
 pub const ink = "#2c3530"
 pub const faint_ink = "#626b63"
 
+// More outlines than this can't be told apart. Orange is left for new ties.
+pub const group_colors: [Str; 8] = [
+  "#1f6fb5", "#a23b9c", "#0b8573", "#c2334d", "#5b4bc4", "#8f6d00", "#3f7d1c", "#7a4a32",
+]
+
+// A group that's drawn, by its position in the sociogram's `groups`.
+pub data Outlined { group: Size, color: Text }
+
 pub fn number(value: F64) -> Text { value.to_fixed(1) }
 pub fn coordinates(point: Point) -> Text { "{number(point.x)},{number(point.y)}" }
 
@@ -21,6 +29,15 @@ pub fn tie_line(path: Str, change: Change, width: F64, tooltip: Str) -> Html {
   """
     <path class="tie {change.name}" d="{path}" fill="none" stroke="{color}" stroke-width="{number(width)}" stroke-dasharray="{dashes}"><title>{tooltip}</title></path>
 
+    """
+}
+
+// Shows the group's number in the report, which still tells groups apart in a gray printout.
+pub fn badge(outlined: Outlined, center: Point) -> Html {
+  label = "{outlined.group + 1}"
+  font_size = if label.size <= 2 { 10.0 } else { 24.0 / F64(label.size) }
+  """
+    <g transform="translate({coordinates(center)})"><circle r="8.5" fill="{outlined.color}" stroke="#ffffff"/><text y="{number(0.35 * font_size)}" font-size="{number(font_size)}" font-weight="bold" text-anchor="middle" fill="#ffffff">{label}</text></g>
     """
 }
 

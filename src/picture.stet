@@ -2,9 +2,11 @@
 import markup
 import vectors { vec2 }
 import ./curves
+import ./groups
 import ./layout { Layout, Seat, polar }
+import ./outline
 import ./panel { Panel }
-import ./pens { coordinates, faint_ink, ink, number, paper }
+import ./pens { Outlined, coordinates, group_colors, faint_ink, ink, number, paper }
 import ./sociogram { Pair, Sociogram }
 import ./wording
 
@@ -14,7 +16,10 @@ const smallest_radius = 170.0  // With the panel, this leaves room for the heade
 
 pub fn draw(month: Sociogram) -> Text {
   plan = Layout(month)
-  side = Panel(month)
+  chosen = groups.choose_to_draw(month.groups, group_colors.size)
+  outlined =
+    List.filled_by(chosen.size, at => Outlined { group: chosen[at], color: group_colors[at] })
+  side = Panel(month, outlined)
   radius = max(plan.outer_edge(plan.rings.last), smallest_radius)
   side_left = 2.0 * (border + radius)
   width = number(side_left + side.width + border)
@@ -31,8 +36,9 @@ pub fn draw(month: Sociogram) -> Text {
     </g>
     <g transform="translate({number(border + radius)} {number(header_height + radius)})">
     {draw_rings(plan)}{plan.seats.map(seat => draw_wedge(plan, seat))}
+    {draw_outlines(month, plan, outlined)}
     {month.ties.map(tie => draw_tie(month, plan, tie))}
-    {plan.seats.map(seat => draw_child(month, plan, seat))}</g>
+    {plan.seats.map(seat => draw_child(month, plan, seat, outlined))}</g>
     <g transform="translate({number(side_left)} {number(header_height)})">
     {side.parts}</g>
     </svg>
@@ -72,6 +78,21 @@ fn draw_wedge(plan: Layout, seat: Seat) -> Html {
     """
 }
 
+fn draw_outlines(month: Sociogram, plan: Layout, outlined: [Outlined]) -> List<Html> {
+  var parts = List<Html>()
+  for at, each in outlined {
+    // The padding varies, so that outlines around the same child seldom hide each other.
+    loops = outline.around(plan, month.groups[each.group], 6.0 + 4.0 * F64(at % 3))
+    path = loops.map(points => "M{points.map(point => coordinates(point)).join(" ")}Z").join(" ")
+    parts.push("""
+      <path class="group" d="{path}" fill="{each.color}" fill-opacity="0.11" fill-rule="evenodd" stroke="{each.color}" stroke-width="1.8" stroke-linejoin="round"><title>{wording.members(month, each.group)}</title></path>
+
+      """)
+  }
+
+  parts
+}
+
 fn draw_tie(month: Sociogram, plan: Layout, tie: Pair) -> Html {
   others = plan.centers_except([tie.first, tie.second])
   curve =
@@ -81,10 +102,16 @@ fn draw_tie(month: Sociogram, plan: Layout, tie: Pair) -> Html {
   pens.tie_line(path, tie.change, 1.0 + F64(tie.tally.percent()) / 18.0, tooltip.trim())
 }
 
-fn draw_child(month: Sociogram, plan: Layout, seat: Seat) -> Html {
+fn draw_child(month: Sociogram, plan: Layout, seat: Seat, outlined: [Outlined]) -> Html {
   child = month.children[seat.child]
+  joined = outlined.filter(each => month.groups[each.group].has(seat.child))
+  badges = List.filled_by(joined.size, at => {
+    angle = (F64(at) - F64(joined.size - 1) / 2.0) * 18.0 / (plan.disc - 3.0)
+    pens.badge(joined[at], seat.center + polar(plan.disc - 3.0, angle))
+  })
+
   """
-    <g class="child"><title>{child.name}: {wording.sightings(child)}</title><circle cx="{number(seat.center.x)}" cy="{number(seat.center.y)}" r="{number(plan.disc)}" fill="#ffffff" stroke="{ink}" stroke-width="1.2"/>{pens.centered(layout.name_lines(child.name), seat.center)}</g>
+    <g class="child"><title>{child.name}: {wording.sightings(child)}</title><circle cx="{number(seat.center.x)}" cy="{number(seat.center.y)}" r="{number(plan.disc)}" fill="#ffffff" stroke="{ink}" stroke-width="1.2"/>{pens.centered(layout.name_lines(child.name), seat.center)}{badges}</g>
 
     """
 }

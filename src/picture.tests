@@ -43,3 +43,28 @@ test "a name can't add markup" {
 
   expect draw(month).contains("&lt;b&gt;&amp;co")
 }
+
+fn outlined_groups(svg: Str) -> List<Text> {
+  svg.lines()
+    .filter(line => line.starts_with("<path class=\"group\""))
+    .map(line => "{line.split_text("<title>").get(1) else ""}".replace("</title></path>", ""))
+}
+
+test "a group is outlined only when all of its pairs are ties" {
+  games = [(0, 1), (0, 2), (1, 2), (2, 3), (1, 3), (3, 4), (4, 5), (5, 0)]
+  svg = draw(class_with(games.map(game => Game { first: game.0, second: game.1 })))
+  expect outlined_groups(svg) == ["a, b, c", "b, c, d"]
+}
+
+test "the picture says when it has left groups out" {
+  var games = List<Game>()
+  for first in 0..9 {
+    for second in 0..9 {
+      if first % 3 != second % 3 { games.push(Game { first, second }) }
+    }
+  }
+
+  svg = draw(class_with(games))
+  expect outlined_groups(svg).size == 8
+  expect svg.contains("The report has 19 more groups.")
+}
