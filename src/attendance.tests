@@ -18,7 +18,8 @@ test "a child is present from arriving until leaving, with both ends included" {
     # Monday
     2026-11-02 Alder, Fern (until 12:00), Moss (from 9:30)
 
-    2026-11-02 Fern (from 13:00 until 14:00)  # back from the dentist
+    # Back from the dentist.
+    2026-11-02 Fern (from 13:00 until 14:00)
     """)
   expect present(attendance, "2026-11-02", "9:29") == "Alder Fern"
   expect present(attendance, "2026-11-02", "09:30") == "Alder Fern Moss"
@@ -61,6 +62,11 @@ test "every line with a mistake is reported" {
       "6: Fern is already listed for that time on 2026-11-06",
       "7: expected a name, but found \"9:30 Alder / Birch\"",
     ]
+}
+
+test "a # inside a line is refused, and doesn't hide the children after it" {
+  expect mistakes_in("2026-11-02 Child #1, Child #2")
+    == ["1: expected a name, but found \"Child #1\""]
 }
 
 // Padding mustn't turn half a time into a whole one.

@@ -14,8 +14,9 @@ pub data Mistakes { all: List<Mistake> }
 pub fn read_each(text: Str, handle: fn(time.Date, Str) fails Problem) {
   var mistakes = List<Mistake>()
   for index, line in text.lines() {
-    entry = unicode.words(line.cut('#').0).join(" ")
-    if entry.is_empty() { continue }
+    // Only a whole line can be a comment, or a name such as "Child #3" would cut a note short.
+    entry = unicode.words(line).join(" ")
+    if entry.is_empty() or entry.starts_with("#") { continue }
 
     (first_word, rest) = entry.cut(' ')
     handle(parse_date(first_word), rest else "") catch problem {
@@ -37,7 +38,7 @@ pub fn parse_time(word: Str) -> time.TimeOfDay {
 }
 
 // These have a meaning in one file or the other, so in a name they're a sign of a slip.
-const punctuation = ascii_set("/:()")
+const punctuation = ascii_set("/:()#")
 
 pub fn parse_name(text: Str) -> Text {
   name = text.trim()

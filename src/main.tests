@@ -4,7 +4,8 @@ import server/scenarios { CommandResult, run_command, start_command }
 const attendance_text = """
   2026-10-29 Alder, Birch, Clover, Moss, Wren
   2026-11-02 Alder, Birch, Clover, Fern (until 10:00), Moss, Wren
-  2026-11-03 Alder, Clover, Moss, Wren  # Birch has a cold.
+  # Birch has a cold.
+  2026-11-03 Alder, Clover, Moss, Wren
   """
 
 const notes_text = """
