@@ -32,7 +32,7 @@ test "reports on the latest month" with scenarios {
       stdout: """
         Playmate circles, November 2026
         4 observations. A tie is a pair who played together in at least 50% of their chances.
-        Compared with 2 observations in October.
+        It takes 2 observations to judge a child or a pair. Compared with 2 observations in October.
 
         No ties this month
           Moss  most often with Alder, 1 of 4

@@ -4,7 +4,7 @@ import ./sociogram { Pair, Sociogram }
 import ./wording
 
 pub fn write(month: Sociogram) -> Text {
-  "{wording.title(month)}\n{wording.basis(month)}\n{wording.comparison(month)}\n"
+  "{wording.title(month)}\n{wording.basis(month)}\n{wording.minimum(month)} {wording.comparison(month)}\n"
     + section("No ties this month", isolated_rows(month))
     + section("Unknown: too few observations to tell", unknown_rows(month))
     + section("Groups in which every pair is a tie", group_rows(month), [:right])

@@ -17,6 +17,10 @@ pub fn basis(month: Sociogram) -> Text {
   "{observations}. A tie is a pair who played together in at least {month.criteria.threshold}% of their chances."
 }
 
+pub fn minimum(month: Sociogram) -> Text {
+  "It takes {month.criteria.minimum.with_noun("observation", "observations")} to judge a child or a pair."
+}
+
 pub fn share(tally: Tally) -> Text { "{tally.together} of {tally.chances}" }
 
 pub fn sightings(child: Child) -> Text {
