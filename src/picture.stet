@@ -51,6 +51,11 @@ pub fn draw(month: Sociogram) -> Text {
 const ring_colors: [Str; 5] = ["#f3f1e6", "#e9eedc", "#dfe9d1", "#d4e3c6", "#c9ddbb"]
 
 fn draw_rings(plan: Layout) -> List<Html> {
+  // A lone ring labeled "no ties" would say that of a class about which nothing is known.
+  if plan.seats.is_empty() {
+    return [pens.centered(["Too few observations to place anyone yet"], vec2(0.0, 0.0), faint_ink)]
+  }
+
   var parts = List<Html>()
   for ring in reverse 0..=plan.rings.last {
     parts.push("""

@@ -68,3 +68,8 @@ test "the picture says when it has left groups out" {
   expect outlined_groups(svg).size == 8
   expect svg.contains("The report has 19 more groups.")
 }
+
+test "a class in which everyone is unknown isn't shown as having no ties" {
+  svg = draw(class_with([]))
+  expect svg.contains("Too few observations to place anyone yet") and not svg.contains("no ties")
+}
