@@ -12,6 +12,9 @@ The spec is a short brief. These readings were chosen without asking the owner.
   one morning that two children shared isn't a 100% tie.
 - **Is a tie new if last month says too little about the pair,** as when a child has just joined?
   It's shown as "perhaps new", apart from the ties that are known to be new.
+- **Can a well-observed child be unknown?** Yes, if they have no tie and either none of their pairs
+  can be judged, or a pair that can't be judged yet is at the threshold. A child whose only playmate
+  joined last week isn't called isolated.
 
 ## Rules that must always hold
 1. Being away never counts against a friendship. A pair's chances are exactly the observations at
@@ -26,3 +29,20 @@ The spec is a short brief. These readings were chosen without asking the owner.
    picture.
 7. A note is never silently dropped or guessed at. One that can't be read, or that disagrees with
    the attendance, is refused with its line number.
+
+## Other rules
+- A child who came in the previous month, but not in this one, is listed as unknown.
+- A month with attendance but no notes can be shown. One with no attendance is refused.
+- The previous month is the calendar one, judged by the same options. An older one never stands in.
+- A child is present at both the time of arriving and the time of leaving. Two stays that overlap
+  or touch are refused.
+- A child can be named only once in an observation.
+- Names are shown as the attendance first spells them.
+- Percentages are rounded down, so a pair under the threshold never seems to have reached it.
+- "Most often with" goes by the number of games, and then by the fewer chances.
+- There are at most four rings for children with ties, each for an equal range of counts, so the
+  ranges can differ between months. Each ring is labeled.
+- Of more than eight groups, the picture picks those that take in the most children not yet
+  outlined. An outline may have a hole, or come in pieces, to leave out a child.
+- The same files and options always give the same picture.
+- `--svg` replaces an existing file, unless it's one of the two inputs.
