@@ -84,7 +84,10 @@ fn seating_order(month: Sociogram) -> List<Size> {
 pub fn Layout.new(month: Sociogram) -> Layout {
   claim result.seats.map(seat => seat.child) == seating_order(month)
   claim every seat in result.seats {
-    seat.ring == result.rings.ring_for(month.children[seat.child].standing.tie_count())
+    match month.children[seat.child].standing {
+      :tied(count) => seat.ring == result.rings.ring_for(count)
+      else => seat.ring == result.rings.last
+    }
   }
 
   order = seating_order(month)

@@ -52,6 +52,10 @@ pub fn Sociogram.new(
 ) -> Sociogram {
   claim result.children.map(child => child.name) == roster
   claim every child in result.children {
+    child.standing == standing.assess(in_month(all, month), child.name, roster, criteria)
+  }
+
+  claim every child in result.children {
     if times_noted(in_month(all, month), child.name) < criteria.minimum {
       child.standing is :unknown(_)
     }
@@ -65,6 +69,10 @@ pub fn Sociogram.new(
         }
       }
     }
+  }
+
+  claim every tie in result.ties {
+    tie.tally == tally(in_month(all, month), roster[tie.first], roster[tie.second])
   }
 
   claim every tie in result.ties {
@@ -112,6 +120,7 @@ fn find_pairs(
 ) -> List<Pair> {
   claim every pair in result {
     pair.first < pair.second < roster.size
+      and pair.tally == tally(seen, roster[pair.first], roster[pair.second])
       and change_of(seen, earlier, roster[pair.first], roster[pair.second], criteria) == pair.change
   }
 

@@ -1,6 +1,6 @@
 #!/bin/sh
-# Runs a whole year of a very large kindergarten through $PROGRAM: 100 children, with 10 observations
-# a day. They play in teams of five, which change each month.
+# Runs a whole year of a very large kindergarten through $PROGRAM: 100 children, with 10
+# observations a day. They play in teams of five, which change each month.
 set -eu
 
 awk 'BEGIN {
