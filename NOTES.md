@@ -36,6 +36,8 @@ The spec is a short brief. These readings were chosen without asking the owner.
 - The previous month is the calendar one, judged by the same options. An older one never stands in.
 - A child is present at both the time of arriving and the time of leaving. Two stays that overlap
   or touch are refused.
+- A line ends with LF or CR LF. Any other line break between two words, such as a lone CR or a word
+  processor's soft return, is refused, even in a comment.
 - A child can be named only once in an observation.
 - Names are shown as the attendance first spells them.
 - Percentages are rounded down, so a pair under the threshold never seems to have reached it.

@@ -69,6 +69,11 @@ test "a # inside a line is refused, and doesn't hide the children after it" {
     == ["1: expected a name, but found \"Child #1\""]
 }
 
+test "two days with only a CR between them don't run together into a made-up child" {
+  expect mistakes_in("2026-11-02 Alder, Birch\r2026-11-03 Clover\r")
+    == ["1: this has an unusual line break, so replace it with an ordinary one"]
+}
+
 // Padding mustn't turn half a time into a whole one.
 expect entries.parse_time(each("", ":30", "9", "9:3")) fails Problem { .. }
 expect mistakes_in("2026-11-02 A\u{1b}[2J").size == 1

@@ -14,17 +14,31 @@ pub data Mistakes { all: List<Mistake> }
 pub fn read_each(text: Str, handle: fn(time.Date, Str) fails Problem) {
   var mistakes = List<Mistake>()
   for index, line in text.lines() {
-    // Only a whole line can be a comment, or a name such as "Child #3" would cut a note short.
-    entry = unicode.words(line).join(" ")
-    if entry.is_empty() or entry.starts_with("#") { continue }
-
-    (first_word, rest) = entry.cut(' ')
-    handle(parse_date(first_word), rest else "") catch problem {
+    read_line(line, handle) catch problem {
       mistakes.push(Mistake { line_number: index + 1, message: problem.message })
     }
   }
 
   if not mistakes.is_empty() { fail Mistakes { all: mistakes } }
+}
+
+fn read_line(line: Str, handle: fn(time.Date, Str) fails Problem) {
+  if unicode.trim(line).char_list().any(c => is_other_line_break(c)) {
+    fail Problem { message: "this has an unusual line break, so replace it with an ordinary one" }
+  }
+
+  // Only a whole line can be a comment, or a name such as "Child #3" would cut a note short.
+  entry = unicode.words(line).join(" ")
+  if entry.is_empty() or entry.starts_with("#") { return }
+
+  (first_word, rest) = entry.cut(' ')
+  handle(parse_date(first_word), rest else "")
+}
+
+// An editor may start a new line at one of these. If it were read as a space, the entry after it
+// would become part of a comment or a name.
+fn is_other_line_break(c: Char) -> Bool {
+  c is '\r' | '\u{b}' | '\u{c}' | '\u{85}' | '\u{2028}' | '\u{2029}'
 }
 
 fn parse_date(word: Str) -> time.Date {

@@ -61,3 +61,13 @@ test "notes that can't be read, or that disagree with the attendance, are refuse
       "8: a name is missing",
     ]
 }
+
+test "a note can't be lost in a comment that ends with an unusual line break" {
+  line_break = each("\r", "\u{b}", "\u{c}", "\u{85}", "\u{2028}", "\u{2029}")
+  expect mistakes_in(
+    "2026-11-02 9:00 Alder\n# After lunch{line_break}2026-11-02 13:30 Alder, Birch"
+  ) == ["2: this has an unusual line break, so replace it with an ordinary one"]
+
+  // At either end of a line, it can't hide anything.
+  expect read("{line_break}2026-11-02 9:00 Alder{line_break}\r\n").size == 1
+}
