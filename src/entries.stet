@@ -9,6 +9,19 @@ pub data Problem { message: Text }
 pub data Mistake { line_number: Int, message: Text }
 pub data Mistakes { all: List<Mistake> }
 
+pub fn decode(contents: [u8]) -> Str {
+  if contents.utf8() is some(text) { return text }
+
+  var mistakes = List<Mistake>()
+  for index, line in contents.split('\n').list() {
+    if line.utf8() is none {
+      mistakes.push(Mistake { line_number: index + 1, message: "this line isn't UTF-8 text" })
+    }
+  }
+
+  fail Mistakes { all: mistakes }
+}
+
 // Passes each entry's date and the rest of its line to `handle`. It goes on after a problem, and
 // fails at the end, so that a whole file can be corrected in one sitting.
 pub fn read_each(text: Str, handle: fn(time.Date, Str) fails Problem) {

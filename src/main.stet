@@ -39,11 +39,11 @@ table Trouble | exit_code: u8 {
 type Failure { trouble: Trouble, messages: List<Text> }
 
 fn parse_file<T: Owned>(file: cli.File, parse: fn(Str) -> T fails Mistakes) -> T {
-  text = io.read_text(file.path()) catch e {
+  contents = io.read(file.path()) catch e {
     fail Failure { trouble: :cannot_read, messages: [e.unquoted()] }
   }
 
-  parse(text) catch mistakes {
+  parse(entries.decode(contents)) catch mistakes {
     messages = mistakes.all.map(each => "{file.text()}:{each.line_number}: {each.message}")
     fail Failure { trouble: :bad_input, messages }
   }

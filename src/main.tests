@@ -105,6 +105,14 @@ test "mistakes are reported with their file and line" with scenarios {
   })
 }
 
+test "a note in another encoding is refused with its line number" with scenarios {
+  with_tool(() => {
+    zoe_in_latin_1: List<u8> = ['Z', 'o', 0xe9]
+    scenarios.write_file("old", concat(["2026-11-02 9:30 Alder\n2026-11-03 9:30 ", zoe_in_latin_1]))
+    expect run_command("here old") == refusal(1, ["old:2: this line isn't UTF-8 text"])
+  })
+}
+
 test "saves the picture, but never over one of the inputs" with scenarios {
   with_tool(() => {
     expect run_command("here notes --svg out.svg") == run_command("here notes")
