@@ -1,4 +1,8 @@
+import unicode
+import ./classes
 import ./helpers { Game, class_with, date, looks }
+import ./drawing { Disc, Drawing }
+import ./sociogram { Child }
 import ./ties { Criteria }
 
 test "every child is drawn once, on the rings or as unknown, and so is every tie" (
@@ -72,4 +76,101 @@ test "the picture says when it has left groups out" {
 test "a class in which everyone is unknown isn't shown as having no ties" {
   svg = draw(class_with([]))
   expect svg.contains("Too few observations to place anyone yet") and not svg.contains("no ties")
+}
+
+// The tests from here on read the saved picture as the staff would, and compare it with the
+// findings.
+
+fn child_in(month: Sociogram, disc: Disc) -> Child {
+  month.children.first_where(child => child.name == disc.name) else panic("who is {disc.name}?")
+}
+
+fn expect_everyone_once(month: Sociogram, shown: Drawing) {
+  known = month.children.filter(child => child.standing is not :unknown(_))
+  expect shown.discs.map(disc => disc.name).sorted() == known.map(child => child.name).sorted()
+  for disc in shown.discs {
+    child = child_in(month, disc)
+    expect disc.circle.style.get("title")
+      == "{child.name}: here for {child.times_present}, noted in {child.times_noted}"
+    for other in shown.discs.filter(other => other.name != disc.name) {
+      expect other.circle.radius == disc.circle.radius
+      expect (other.circle.center - disc.circle.center).length() > 2.0 * disc.circle.radius
+    }
+  }
+
+  unknown = month.children.filter(child => child.standing is :unknown(_))
+  symbols = shown.page.circles.filter(circle => circle.style.get("class") == "unknown")
+  expect symbols.map(symbol => shown.entry_beside(symbol.center).text)
+    == unknown.map(child => child.name)
+  for at, symbol in symbols {
+    :unknown(doubt) = unknown[at].standing else panic("these are unknown")
+    expect shown.heading_over(symbol.center) == "Unknown: too few observations"
+    expect shown.entry_beside(symbol.center).detail == wording.why_unknown(unknown[at], doubt)
+  }
+}
+
+// Nothing is cut off by the edge of the page, and the column stays clear of the rings.
+fn expect_all_in_view(shown: Drawing) {
+  var points = shown.page.lines.flat_map(line => line.strokes.flat_map(stroke => stroke))
+  for circle in shown.page.circles {
+    corner = vec2(circle.radius, circle.radius)
+    points.extend([circle.center - corner, circle.center + corner])
+  }
+
+  for label in shown.page.labels {
+    points.push(label.at)
+    if label.style.get("text-anchor") != "middle" {
+      // Few letters are narrower than this.
+      points.push(label.at + vec2(6.0 * F64(unicode.display_width(label.text)), 0.0))
+      expect shown.rings.all(ring => (label.at - shown.center).length() > ring.outer)
+    }
+  }
+
+  size = shown.page.size
+  expect points.filter(point => not (0.0 < point.x < size.x and 0.0 < point.y < size.y)) == []
+}
+
+test "each child is in view once, in a disc of their own or listed as unknown" {
+  month = classes.from_seed(each(0..classes.usual_count))
+  shown = Drawing(draw(month))
+  expect_everyone_once(month, shown)
+  expect_all_in_view(shown)
+}
+
+// The fewest and the most ties that a ring's label stands for.
+fn range_of(label: Str) -> (Int, Int) {
+  if label == "no ties" { return (0, 0) }
+  match label.replace("–", " ").words().map(word => word.to_int()) {
+    [some(count), none] => (count, count)
+    [some(fewest), some(most), none] => (fewest, most)
+    else => panic("a ring is labeled {label}")
+  }
+}
+
+fn expect_true_rings(month: Sociogram, shown: Drawing) {
+  // From the outside in, the labels count up from none, and no number is on two rings.
+  var next = 0
+  for ring in shown.rings {
+    (fewest, most) = range_of(ring.label)
+    expect fewest == next and most >= fewest
+    next = most + 1
+  }
+
+  expect shown.rings.size <= 5
+  for disc in shown.discs {
+    count = child_in(month, disc).standing.tie_count()
+    (fewest, most) = range_of(shown.ring_under(disc)?.label else "nothing under {disc.name}")
+    expect fewest <= count <= most
+    for other in shown.discs {
+      // Coordinates are rounded to a tenth of a pixel.
+      if count >= child_in(month, other).standing.tie_count() {
+        expect shown.distance(disc) < shown.distance(other) + 0.15
+      }
+    }
+  }
+}
+
+test "each disc is on the ring that's labeled with its ties, and more ties are never farther out" {
+  month = classes.from_seed(each(0..classes.usual_count))
+  expect_true_rings(month, Drawing(draw(month)))
 }

@@ -1,0 +1,96 @@
+// What the staff see in the picture. Things belong together here because of where they're drawn: a
+// child is the name inside a disc, and a ring means what is written on it.
+import ./svg { Circle, Label, Page, Point }
+
+pub data Disc { name: Text, circle: Circle }
+
+// A band between two circles around the center.
+pub data Ring { label: Text, inner: F64, outer: F64 }
+
+// An entry in the column beside the rings, with its dark text and the faint text below that.
+pub data Entry { text: Text, detail: Text }
+
+pub data Drawing { page: Page, center: Point, rings: List<Ring>, discs: List<Disc> }
+
+const faint = "#626b63"
+
+pub fn Drawing.new(source: Str) -> Drawing {
+  page = svg.read(source)
+  edges = page.circles.filter(circle => circle.style.get("stroke") == "#c3cbb8")
+  center = edges.first()?.center else page.size * 0.5
+  expect edges.all(edge => edge.center == center)
+
+  // They're filled, so one that came after a smaller one would hide it.
+  expect edges.map(edge => -edge.radius).is_sorted()
+
+  discs = page.circles
+    .filter(
+      circle => circle.style.get("class") == "child" and circle.style.get("fill") == "#ffffff"
+    )
+    .map(circle => Disc { name: name_in(page, circle), circle })
+  rings = List.filled_by(max(edges.size - 1, 0), at => {
+    (outer, inner) = (edges[at], edges[at + 1])
+    labels = page.labels.filter(label => {
+      label.style.get("class") != "child"
+        and label.layer > outer.layer
+        and outer.holds(label.at)
+        and not inner.holds(label.at)
+    })
+
+    Ring { label: text_of(labels), inner: inner.radius, outer: outer.radius }
+  })
+
+  Drawing { page, center, rings, discs }
+}
+
+fn text_of(labels: [Label]) -> Text {
+  labels.sorted_by(label => label.at.y).map(label => label.text).join(" ")
+}
+
+// The white text on a disc is its badges.
+fn name_in(page: Page, disc: Circle) -> Text {
+  text_of(
+    page.labels.filter(
+      label => disc.holds(label.at)
+        and label.layer > disc.layer
+        and label.style.get("fill") != "#ffffff"
+    )
+  )
+}
+
+pub fn Drawing.distance(self, disc: Disc) -> F64 { (disc.circle.center - @center).length() }
+
+// Returns none unless the whole disc is on one ring.
+pub fn Drawing.ring_under(self, disc: Disc) -> Ring? {
+  (distance, radius) = (@distance(disc), disc.circle.radius)
+  @rings.first_where(ring => ring.inner < distance - radius and distance + radius < ring.outer)
+}
+
+// The text to the right of a symbol in the column, down to the next symbol or heading.
+pub fn Drawing.entry_beside(self, symbol: Point) -> Entry {
+  starts = @page.circles.map(circle => circle.center)
+    + @page.lines.map(line => line.strokes[0][0])
+    + @page.labels.map(label => label.at)
+  end = starts
+      .filter(start => (start.x - symbol.x).abs() < 20.0 and start.y > symbol.y + 10.0)
+      .map(start => start.y)
+      .min_by(y => y)
+    else @page.size.y
+  labels =
+    @page.labels.filter(label => label.at.x > symbol.x + 20.0 and symbol.y < label.at.y < end)
+  Entry {
+    text: text_of(labels.filter(label => label.style.get("fill") != faint)),
+    detail: text_of(labels.filter(label => label.style.get("fill") == faint)),
+  }
+}
+
+// The nearest heading above a symbol in the column.
+pub fn Drawing.heading_over(self, symbol: Point) -> Text {
+  headings = @page.labels.filter(label => {
+    label.style.get("font-size") == "15"
+      and (label.at.x - symbol.x).abs() < 20.0
+      and label.at.y < symbol.y
+  })
+
+  headings.max_by(label => label.at.y)?.text else ""
+}
