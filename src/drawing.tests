@@ -1,6 +1,6 @@
 // What the staff see in the picture. Things belong together here because of where they're drawn: a
 // child is the name inside a disc, and a ring means what is written on it.
-import ./svg { Circle, Label, Page, Point }
+import ./svg { Circle, Label, Line, Page, Point }
 
 pub data Disc { name: Text, circle: Circle }
 
@@ -93,4 +93,34 @@ pub fn Drawing.heading_over(self, symbol: Point) -> Text {
   })
 
   headings.max_by(label => label.at.y)?.text else ""
+}
+
+pub fn Drawing.name_at(self, point: Point) -> Text {
+  @discs.first_where(disc => disc.circle.holds(point))?.name else "nobody"
+}
+
+// The lines between children have counts in their tooltips, and the samples in the key don't.
+fn is_sample(line: Line) -> Bool { not line.style.get("title").contains(":") }
+fn is_tie(line: Line) -> Bool { line.style.get("class").starts_with("tie") }
+
+pub fn Drawing.ties(self) -> List<Line> {
+  @page.lines.filter(line => is_tie(line) and not is_sample(line))
+}
+
+pub fn Drawing.key(self) -> List<Line> {
+  @page.lines.filter(line => is_tie(line) and is_sample(line))
+}
+
+pub fn Drawing.children_joined_by(self, line: Line) -> List<Text> {
+  [points] = line.strokes else panic("a tie is one unbroken line")
+  [@name_at(points[0]), @name_at(points[points.size - 1])].sorted()
+}
+
+// What the key says of each of its samples that looks like this line.
+pub fn Drawing.meanings_of(self, line: Line) -> List<Text> {
+  @key()
+    .filter(sample => {
+      ["stroke", "stroke-dasharray"].all(name => sample.style.get(name) == line.style.get(name))
+    })
+    .map(sample => @entry_beside(sample.strokes[0][0].mix(sample.strokes[0][1], 0.5)).text)
 }

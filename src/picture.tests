@@ -174,3 +174,65 @@ test "each disc is on the ring that's labeled with its ties, and more ties are n
   month = classes.from_seed(each(0..classes.usual_count))
   expect_true_rings(month, Drawing(draw(month)))
 }
+
+// What the key and the tooltip should say of a tie in November.
+fn words_for(tie: Pair) -> (Text, Text) {
+  match tie.change {
+    :kept => ("Also a tie in October", "")
+    :new =>
+      ("New since October", " new ({tie.previous.together} of {tie.previous.chances} in October)")
+    :perhaps_new => ("Perhaps new", " perhaps new (too few observations in October)")
+    :not_compared => ("Plays together", "")
+    :faded => panic("that's no longer a tie")
+  }
+}
+
+fn expect_true_ties(month: Sociogram, shown: Drawing) {
+  lines = shown.ties()
+  expect lines.size == month.ties.size
+
+  var widths = List<(Int, F64)>()
+  for tie in month.ties {
+    (first, second) = (month.children[tie.first].name, month.children[tie.second].name)
+    joining = lines.filter(line => shown.children_joined_by(line) == [first, second].sorted())
+    [line] = joining else panic("{joining.size} lines join {first} and {second}")
+    (meaning, remark) = words_for(tie)
+    expect shown.meanings_of(line) == [meaning]
+    expect line.style.get("title")
+      == "{first} and {second}: {tie.tally.together} of {tie.tally.chances}{remark}"
+    expect (line.style.get("stroke") == "#e2560d") == (tie.change is :new | :perhaps_new)
+    expect line.style.get("fill") == "none" and line.style.number("stroke-width") >= 1.0
+    widths.push((tie.tally.percent(), line.style.number("stroke-width")))
+  }
+
+  // A width is rounded too, so shares that are one point apart may look alike.
+  for (share, width) in widths {
+    expect widths.all(
+      ((other_share, other_width)) => other_share < share + 2 or other_width > width
+    )
+  }
+}
+
+test "each tie is a line between its two children, in the style that the key gives for it" {
+  month = classes.from_seed(each(0..classes.usual_count))
+  expect_true_ties(month, Drawing(draw(month)))
+}
+
+test "the picture doesn't speak of new ties when there's no month to compare with" {
+  svg = draw(class_with([Game { first: 0, second: 1 }]))
+  expect not svg.lower_ascii().contains("new")
+    and svg.contains("October has no notes to compare with.")
+}
+
+test "a tie is drawn around a child who sits between its two" {
+  // Four children with three ties each are side by side on one ring.
+  seen = looks(["abcd efgh ijkl"])
+  roster = seen[0].present.keys()
+  month =
+    Sociogram(seen, roster, date("2026-11-01").year_month(), Criteria { threshold: 50, minimum: 1 })
+  shown = Drawing(draw(month))
+  for line in shown.ties() {
+    touched = Set.of(line.strokes[0].map(point => shown.name_at(point)))
+    expect touched == Set.of(shown.children_joined_by(line) + ["nobody"])
+  }
+}
