@@ -1,6 +1,6 @@
 // What the staff see in the picture. Things belong together here because of where they're drawn: a
 // child is the name inside a disc, and a ring means what is written on it.
-import ./svg { Circle, Label, Line, Page, Point }
+import ./svg { Circle, Label, Line, Page, Point, encloses }
 
 pub data Disc { name: Text, circle: Circle }
 
@@ -123,4 +123,36 @@ pub fn Drawing.meanings_of(self, line: Line) -> List<Text> {
       ["stroke", "stroke-dasharray"].all(name => sample.style.get(name) == line.style.get(name))
     })
     .map(sample => @entry_beside(sample.strokes[0][0].mix(sample.strokes[0][1], 0.5)).text)
+}
+
+pub fn Drawing.outlines(self) -> List<Line> {
+  @page.lines.filter(line => line.style.get("class") == "group")
+}
+
+// An outline mustn't cut through a disc, so each child is either inside it or outside.
+pub fn Drawing.children_inside(self, outline: Line) -> List<Text> {
+  expect outline.style.get("fill-rule") == "evenodd"
+  expect outline.strokes.all(points => points[0] == points[points.size - 1])
+  for disc in @discs {
+    expect not outline.strokes.any(points => points.any(point => disc.circle.holds(point)))
+  }
+
+  @discs
+    .filter(disc => encloses(outline.strokes, disc.circle.center))
+    .map(disc => disc.name)
+    .sorted()
+}
+
+// A group's number on a dot of its color.
+pub data Badge { number: Int, color: Text, center: Point }
+
+pub fn Drawing.badges(self) -> List<Badge> {
+  @page.circles.filter(circle => circle.style.get("stroke") == "#ffffff").map(dot => {
+    written = text_of(@page.labels.filter(label => {
+      label.style.get("fill") == "#ffffff" and dot.holds(label.at) and label.layer > dot.layer
+    }))
+
+    number = written.to_int() else panic("a badge says {written}")
+    Badge { number, color: dot.style.get("fill"), center: dot.center }
+  })
 }

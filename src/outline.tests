@@ -2,22 +2,7 @@ import math { tau }
 import ./helpers { Game, class_with }
 import ./layout { Seat, polar }
 import ./rings { Rings }
-
-// The even-odd rule, by which the SVG fills an outline.
-fn encloses(loops: [Loop], point: Point) -> Bool {
-  var is_inside = false
-  for points in loops {
-    for index, a in points {
-      b = points[(index + 1) % points.size]
-      if (a.y > point.y) != (b.y > point.y)
-          and point.x < a.x + (point.y - a.y) / (b.y - a.y) * (b.x - a.x) {
-        is_inside = not is_inside
-      }
-    }
-  }
-
-  is_inside
-}
+import ./svg { encloses }
 
 fn expect_only_members_inside(plan: Layout, members: [Size], padding: F64) {
   loops = around(plan, members, padding)

@@ -236,3 +236,64 @@ test "a tie is drawn around a child who sits between its two" {
     expect touched == Set.of(shown.children_joined_by(line) + ["nobody"])
   }
 }
+
+// An outline's color leads to its entry in the column, whose number is the group's in the report.
+fn expect_true_groups(month: Sociogram, shown: Drawing) {
+  outlines = shown.outlines()
+  listed = shown.badges().filter(badge => shown.name_at(badge.center) == "nobody")
+  expect outlines.size == min(month.groups.size, 8) and listed.size == outlines.size
+  expect Set.of(listed.map(badge => badge.number)).size == listed.size
+
+  var due = List<(Text, Int, Text)>()
+  for badge in listed {
+    members = month.groups[badge.number - 1].map(member => month.children[member].name)
+    [outline] = outlines.filter(each => each.style.get("stroke") == badge.color)
+      else panic("group {badge.number} needs one outline of its color")
+    expect shown.children_inside(outline) == members.sorted()
+    expect outline.style.get("title") == members.join(", ")
+    expect outline.style.get("fill") == badge.color
+    expect shown.discs.all(disc => disc.circle.layer > outline.layer)
+    expect shown.entry_beside(badge.center).text == members.join(", ")
+    expect shown.heading_over(badge.center) == "Groups in which every pair is a tie"
+    due.extend(members.map(name => (name, badge.number, badge.color)))
+  }
+
+  worn = shown.badges().map(badge => (shown.name_at(badge.center), badge.number, badge.color))
+  expect worn.filter(each => each.0 != "nobody").sorted() == due.sorted()
+
+  left_out = month.groups.size - outlines.size
+  expect shown.page.labels.map(label => label.text).filter(text => text.starts_with("The report"))
+    == match left_out {
+      0 => []
+      1 => ["The report has 1 more group."]
+      else => ["The report has {left_out} more groups."]
+    }
+}
+
+// This goes by the picture alone, and doesn't ask the findings what the groups are.
+fn expect_lines_within_outlines(shown: Drawing) {
+  joined = Set.of(shown.ties().map(line => shown.children_joined_by(line)))
+  for outline in shown.outlines() {
+    inside = shown.children_inside(outline)
+    expect inside.size >= 3
+    expect inside.all(a => inside.all(b => a >= b or joined.has([a, b])))
+  }
+}
+
+test "an outline and its badges mark the members of one group, who all have lines between them" {
+  month = classes.from_seed(each(0..classes.usual_count))
+  shown = Drawing(draw(month))
+  expect_true_groups(month, shown)
+  expect_lines_within_outlines(shown)
+}
+
+test "the picture of any class shows its findings" (seed: u32) {
+  month = classes.from_seed(seed)
+  shown = Drawing(draw(month))
+  expect_everyone_once(month, shown)
+  expect_all_in_view(shown)
+  expect_true_rings(month, shown)
+  expect_true_ties(month, shown)
+  expect_true_groups(month, shown)
+  expect_lines_within_outlines(shown)
+}

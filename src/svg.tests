@@ -25,6 +25,22 @@ pub fn Style.get(self, name: Str) -> Text { @values.get(name) else "" }
 pub fn Style.number(self, name: Str) -> F64 { to_number(@values.get(name) else "0") }
 pub fn Circle.holds(self, point: Point) -> Bool { (point - @center).length() < @radius }
 
+// The even-odd rule, by which the SVG fills an outline.
+pub fn encloses(loops: [List<Point>], point: Point) -> Bool {
+  var is_inside = false
+  for points in loops {
+    for index, a in points {
+      b = points[(index + 1) % points.size]
+      if (a.y > point.y) != (b.y > point.y)
+          and point.x < a.x + (point.y - a.y) / (b.y - a.y) * (b.x - a.x) {
+        is_inside = not is_inside
+      }
+    }
+  }
+
+  is_inside
+}
+
 pub fn read(source: Str) -> Page {
   var page = Page {}, input = scan.new(source)
   read_element(edit input, vec2(0.0, 0.0), Style { values: Map() }, edit page)
