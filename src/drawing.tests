@@ -1,5 +1,6 @@
 // What the staff see in the picture. Things belong together here because of where they're drawn: a
 // child is the name inside a disc, and a ring means what is written on it.
+import math { tau }
 import ./svg { Circle, Label, Line, Page, Point, encloses }
 
 pub data Disc { name: Text, circle: Circle }
@@ -154,5 +155,21 @@ pub fn Drawing.badges(self) -> List<Badge> {
 
     number = written.to_int() else panic("a badge says {written}")
     Badge { number, color: dot.style.get("fill"), center: dot.center }
+  })
+}
+
+// Clockwise from the top, in radians.
+pub fn Drawing.angle(self, point: Point) -> F64 {
+  (point.x - @center.x).atan2(@center.y - point.y).floor_mod(tau)
+}
+
+// Who is in each wedge, going clockwise. A wedge is drawn as its two sides.
+pub fn Drawing.wedges(self) -> List<Text> {
+  sides = @page.lines
+    .filter(line => line.style.get("class") == "")
+    .map(line => line.strokes.map(points => @angle(points[1])))
+  sides.sorted_by(angles => angles[0]).map(angles => {
+    inside = @discs.filter(disc => angles[0] < @angle(disc.circle.center) < angles[1])
+    inside.map(disc => disc.name).join(" and ")
   })
 }

@@ -98,6 +98,8 @@ fn expect_everyone_once(month: Sociogram, shown: Drawing) {
     }
   }
 
+  expect shown.wedges().sorted() == known.map(child => child.name).sorted()
+
   unknown = month.children.filter(child => child.standing is :unknown(_))
   symbols = shown.page.circles.filter(circle => circle.style.get("class") == "unknown")
   expect symbols.map(symbol => shown.entry_beside(symbol.center).text)
@@ -224,17 +226,25 @@ test "the picture doesn't speak of new ties when there's no month to compare wit
     and svg.contains("October has no notes to compare with.")
 }
 
+fn expect_lines_clear_of_others(shown: Drawing) {
+  for line in shown.ties() {
+    touched = Set.of(line.strokes[0].map(point => shown.name_at(point)))
+    expect touched == Set.of(shown.children_joined_by(line) + ["nobody"])
+  }
+}
+
 test "a tie is drawn around a child who sits between its two" {
   // Four children with three ties each are side by side on one ring.
   seen = looks(["abcd efgh ijkl"])
   roster = seen[0].present.keys()
   month =
     Sociogram(seen, roster, date("2026-11-01").year_month(), Criteria { threshold: 50, minimum: 1 })
-  shown = Drawing(draw(month))
-  for line in shown.ties() {
-    touched = Set.of(line.strokes[0].map(point => shown.name_at(point)))
-    expect touched == Set.of(shown.children_joined_by(line) + ["nobody"])
-  }
+  expect_lines_clear_of_others(Drawing(draw(month)))
+}
+
+// This isn't asked of every class, since in a crowd the search for a way around may find none.
+test "in the usual classes, no line passes behind a third child" {
+  expect_lines_clear_of_others(Drawing(draw(classes.from_seed(each(0..classes.usual_count)))))
 }
 
 // An outline's color leads to its entry in the column, whose number is the group's in the report.
@@ -285,6 +295,42 @@ test "an outline and its badges mark the members of one group, who all have line
   shown = Drawing(draw(month))
   expect_true_groups(month, shown)
   expect_lines_within_outlines(shown)
+}
+
+test "a chain of friends is drawn in neighboring wedges" {
+  links = [(4, 0), (0, 7), (7, 2), (2, 9), (9, 1)]
+  shown = Drawing(draw(class_with(links.map(link => Game { first: link.0, second: link.1 }))))
+  expect shown.wedges().join("") is "eahcjb" | "bjchae"
+}
+
+test "a child with many friends is drawn between the two closest" {
+  seen = looks(
+    ["ac", "ac", "ac", "ae", "ae", "ae", "ab", "ad", "af"]
+      .map(game => "?abcdef {game}")
+      .map(look => look[..])
+  )
+  roster: List<Text> = ["a", "b", "c", "d", "e", "f"]
+  month =
+    Sociogram(seen, roster, date("2026-11-01").year_month(), Criteria { threshold: 1, minimum: 1 })
+  order = Drawing(draw(month)).wedges().join("")
+  expect order.contains("cae") or order.contains("eac")
+}
+
+test "the top of the picture says which month it is, and how it was judged" {
+  all = looks(["ab", "ab"], "2026-12-31") + looks(["ab", "a b", "ab"], "2027-01-04")
+  month = Sociogram(all, ["a", "b"], date("2027-01-01").year_month(), Criteria {
+    threshold: 40,
+    minimum: 1,
+  })
+
+  shown = Drawing(draw(month))
+  header = shown.page.labels.filter(label => label.at.y < shown.center.y - shown.rings[0].outer)
+  expect header.map(label => label.text) == [
+    "Playmate circles, January 2027",
+    "3 observations. A tie is a pair who played together in at least 40% of their chances.",
+    "It takes 1 observation to judge a child or a pair. Compared with 2 observations in December.",
+  ]
+  expect shown.meanings_of(shown.ties()[0]) == ["Also a tie in December"]
 }
 
 test "the picture of any class shows its findings" (seed: u32) {
