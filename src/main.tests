@@ -1,5 +1,6 @@
 // These tests run the real main on a simulated machine.
 import server/scenarios { CommandResult, run_command, start_command }
+import ./helpers
 
 const attendance_text = """
   2026-10-29 Alder, Birch, Clover, Moss, Wren
@@ -122,6 +123,33 @@ test "saves the picture, but never over one of the inputs" with scenarios {
     expect run_command("here notes --svg here") == refusal(2, ["the picture would overwrite here"])
     expect scenarios.read_file("notes") == notes_text
     expect run_command("here notes --svg lost/out.svg").exit_code == 3
+  })
+}
+
+const sample_attendance: Str = embed "../sample/attendance.txt"
+const sample_notes: Str = embed "../sample/notes.txt"
+
+// The tests of the picture and the report start from the findings, so this joins them to the
+// command.
+test "the picture and the report both show the findings that the options ask for" with scenarios {
+  (options, day, threshold, minimum) = each(
+    ("", "2026-11-01", 25, 5),
+    ("--threshold 10 --min-observations 20", "2026-11-01", 10, 20),
+    ("--month 2026-10 --threshold 40", "2026-10-01", 40, 5),
+  )
+  register = attendance.parse(sample_attendance)
+  month = helpers.date(day).year_month()
+  roster = register.roster([helpers.date("2026-10-01").year_month(), month])
+  findings =
+    Sociogram(notes.parse(sample_notes, register), roster, month, Criteria { threshold, minimum })
+
+  with_tool(() => {
+    scenarios.write_file("here", sample_attendance)
+    scenarios.write_file("notes", sample_notes)
+    scenarios.write_file("out.svg", "An older and longer picture. ".repeat(5000))
+    expect run_command("here notes --svg out.svg {options}")
+      == CommandResult { stdout: report.write(findings) }
+    expect scenarios.read_file("out.svg") == picture.draw(findings)
   })
 }
 

@@ -1,0 +1,77 @@
+// These read the printed report back, and compare it with the findings. They spell out its words,
+// and don't ask `wording` for them.
+import ./classes
+import ./observation { Tally }
+import ./sociogram { Child }
+
+// The rows under a heading, with " | " between their cells.
+fn rows_under(printed: Str, heading: Str) -> List<Text> {
+  sections = printed.split_text("\n\n").filter(section => section.starts_with("{heading}\n"))
+  expect sections.size <= 1
+  sections.flat_map(section => section.lines()[1..].map(line => {
+    line.split_text("  ").map(cell => cell.trim()).filter(cell => not cell.is_empty()).join(" | ")
+  }))
+}
+
+fn counts(tally: Tally) -> Text { "{tally.together} of {tally.chances}" }
+
+fn isolated_row(child: Child) -> Text? {
+  if child.standing != :isolated { return none }
+  playmate = child.closest else return "{child.name} | always noted alone"
+  "{child.name} | most often with {playmate.name}, {counts(playmate.tally)}"
+}
+
+fn unknown_row(child: Child) -> Text? {
+  :unknown(doubt) = child.standing else return none
+  if doubt == :few_chances {
+    return "{child.name} | too little is known of possible playmates"
+  }
+
+  if child.times_present == 0 { return "{child.name} | not here for any observation" }
+  "{child.name} | here for {child.times_present}, noted in {child.times_noted}"
+}
+
+fn child_row(child: Child) -> Text {
+  ties = if child.standing is :unknown(_) { "unknown" } else { "{child.standing.tie_count()}" }
+  closest = child.closest.map(each => " | {each.name}, {counts(each.tally)}") else ""
+  "{child.name} | {child.times_present} | {child.times_noted} | {ties}{closest}"
+}
+
+test "each child has one row, and is listed as having no ties only if that's known" {
+  month = classes.from_seed(each(0..classes.usual_count))
+  printed = write(month)
+  expect rows_under(printed, "Children")[1..] == month.children.map(child => child_row(child))
+  expect rows_under(printed, "No ties this month")
+    == month.children.filter_map(child => isolated_row(child))
+  expect rows_under(printed, "Unknown: too few observations to tell")
+    == month.children.filter_map(child => unknown_row(child))
+}
+
+fn strongest_first(month: Sociogram, pairs: [Pair]) -> List<Text> {
+  pairs.sorted_by(pair => -(100 * pair.tally.together / pair.tally.chances)).map(pair => {
+    remark = match pair.change {
+      :kept | :not_compared => ""
+      :new => " | new ({counts(pair.previous)} in October)"
+      :perhaps_new => " | perhaps new (too few observations in October)"
+      :faded => " | was {counts(pair.previous)} in October"
+    }
+
+    names = "{month.children[pair.first].name} and {month.children[pair.second].name}"
+    "{names} | {counts(pair.tally)} | {100 * pair.tally.together / pair.tally.chances}%{remark}"
+  })
+}
+
+test "each tie is listed with its counts, and called new only if it's known to be" {
+  month = classes.from_seed(each(0..classes.usual_count))
+  printed = write(month)
+  expect rows_under(printed, "Ties") == strongest_first(month, month.ties)
+  expect rows_under(printed, "No longer ties") == strongest_first(month, month.faded)
+}
+
+test "every group is listed, with the number that it has in the picture" {
+  month = classes.from_seed(each(0..classes.usual_count))
+  expect rows_under(write(month), "Groups in which every pair is a tie")
+    == List.filled_by(month.groups.size, at => {
+      "{at + 1} | {month.groups[at].map(member => month.children[member].name).join(", ")}"
+    })
+}
