@@ -90,6 +90,23 @@ pub fn Layout.new(month: Sociogram) -> Layout {
     }
   }
 
+  // Whatever `ring_for` does, every seat is on a ring that's drawn, a child with more ties is no
+  // farther out, and the ring that says "no ties" has only the isolated children.
+  claim every seat in result.seats {
+    0 <= seat.ring <= result.rings.last
+      and (seat.ring == result.rings.last) == (month.children[seat.child].standing == :isolated)
+  }
+
+  claim every a in result.seats {
+    every b in result.seats {
+      if month.children[a.child].standing is :tied(more)
+          and month.children[b.child].standing is :tied(fewer)
+          and more >= fewer {
+        a.ring <= b.ring
+      }
+    }
+  }
+
   order = seating_order(month)
   tie_counts = order.map(child => month.children[child].standing.tie_count())
   rings = Rings(tie_counts.max() else 0)

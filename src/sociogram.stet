@@ -50,7 +50,15 @@ pub fn Sociogram.new(
   month: time.YearMonth,
   criteria: Criteria,
 ) -> Sociogram {
+  claim result.month == month and result.criteria == criteria
+  claim result.observation_count == in_month(all, month).size
+  claim result.previous_observation_count == in_month_before(all, month).size
   claim result.children.map(child => child.name) == roster
+  claim every child in result.children {
+    child.times_present == in_month(all, month).count(each => each.present.has(child.name))
+      and child.times_noted == times_noted(in_month(all, month), child.name)
+  }
+
   claim every child in result.children {
     child.standing == standing.assess(in_month(all, month), child.name, roster, criteria)
   }
@@ -73,6 +81,16 @@ pub fn Sociogram.new(
 
   claim every tie in result.ties {
     tie.tally == tally(in_month(all, month), roster[tie.first], roster[tie.second])
+      and tie.previous == tally(in_month_before(all, month), roster[tie.first], roster[tie.second])
+  }
+
+  // No tie is overlooked.
+  claim every a in 0..roster.size {
+    every b in a + 1..roster.size {
+      if judge(in_month(all, month), roster[a], roster[b], criteria) == :tie {
+        any tie in result.ties { tie.first == a and tie.second == b }
+      }
+    }
   }
 
   claim every tie in result.ties {
@@ -80,6 +98,28 @@ pub fn Sociogram.new(
       and (tie.change == :new)
         == (judge(in_month_before(all, month), roster[tie.first], roster[tie.second], criteria)
           == :no_tie)
+  }
+
+  claim every tie in result.ties {
+    (tie.change == :kept)
+      == (judge(in_month_before(all, month), roster[tie.first], roster[tie.second], criteria)
+        == :tie)
+  }
+
+  // A pair isn't called new for having been away last month, or for having been overlooked then.
+  claim every tie in result.ties {
+    if tie.change == :new {
+      tie.previous.chances >= criteria.minimum
+        and tie.previous.together * 100 < tie.previous.chances * criteria.threshold
+        and times_noted(in_month_before(all, month), roster[tie.first]) >= criteria.minimum
+        and times_noted(in_month_before(all, month), roster[tie.second]) >= criteria.minimum
+    }
+  }
+
+  // Nor is a tie said to have ended because one of the two was away.
+  claim every pair in result.faded {
+    judge(in_month_before(all, month), roster[pair.first], roster[pair.second], criteria) == :tie
+      and judge(in_month(all, month), roster[pair.first], roster[pair.second], criteria) == :no_tie
   }
 
   seen = in_month(all, month)
@@ -121,7 +161,16 @@ fn find_pairs(
   claim every pair in result {
     pair.first < pair.second < roster.size
       and pair.tally == tally(seen, roster[pair.first], roster[pair.second])
+      and pair.previous == tally(earlier, roster[pair.first], roster[pair.second])
       and change_of(seen, earlier, roster[pair.first], roster[pair.second], criteria) == pair.change
+  }
+
+  claim every a in 0..roster.size {
+    every b in a + 1..roster.size {
+      if change_of(seen, earlier, roster[a], roster[b], criteria) is not none {
+        any pair in result { pair.first == a and pair.second == b }
+      }
+    }
   }
 
   var pairs = List<Pair>()

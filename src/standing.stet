@@ -30,6 +30,15 @@ pub fn assess(seen: [Observation], child: Str, roster: [Text], criteria: Criteri
     }
   }
 
+  // But a child who is known to play apart from everyone isn't passed over as unknown.
+  claim (result == :isolated)
+    == ((any other in roster { judge(seen, child, other, criteria) == :no_tie })
+      and every other in roster {
+        other == child
+          or tally(seen, child, other).chances == 0
+          or not meets_threshold(tally(seen, child, other), criteria)
+      })
+
   if times_noted(seen, child) < criteria.minimum { return :unknown(:seldom_noted) }
 
   count = roster.count(other => judge(seen, child, other, criteria) == :tie)
