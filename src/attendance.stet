@@ -82,16 +82,46 @@ pub fn Attendance.find_child(self, name: Str) -> Text? { @spellings.get(unicode.
 
 // Returns none if no attendance was taken that day.
 pub fn Attendance.present_at(self, date: time.Date, at: time.TimeOfDay) -> List<Text>? {
+  claim (result is none) == not @days.has(date)
+  claim if result is some(children) and @days.get(date) is some(stays) {
+    every child: Text {
+      children.has(child) == any stay in stays {
+        stay.child == child
+          and (if stay.arrival is some(start) { start <= at })
+          and (if stay.departure is some(end) { at <= end })
+      }
+    }
+  }
+
   stays = try @days.get(date)
   stays.filter(stay => stay.covers(at)).map(stay => stay.child)
 }
 
 // Lists each child who came at all in one of these months, in order of their names.
 pub fn Attendance.roster(self, months: [time.YearMonth]) -> List<Text> {
+  claim every date, stays in @days {
+    if months.has(date.year_month()) {
+      every stay in stays { result.count_of(stay.child) == 1 }
+    }
+  }
+
+  claim every child in result {
+    any date, stays in @days {
+      months.has(date.year_month()) and any stay in stays { stay.child == child }
+    }
+  }
+
   var children = Set<Text>()
   for date, stays in @days {
+    invariant every day, listed in @days {
+      if not _rest.has(day) and months.has(day.year_month()) {
+        every stay in listed { children.has(stay.child) }
+      }
+    }
+
     if months.has(date.year_month()) { children.extend(stays.map(stay => stay.child)) }
   }
 
+  prove every child in children.keys() { children.keys().count_of(child) == 1 }
   children.keys().sorted_by(child => unicode.name_key(child))
 }

@@ -72,9 +72,16 @@ fn grow(
 // Picks up to `limit` groups to draw, by their positions. Each is the one with the most children
 // who aren't in any so far, so that variations on one large group can't crowd out a small one.
 pub fn choose_to_draw(groups: [List<Size>], limit: Size) -> List<Size> {
+  claim result.size == min(limit, groups.size)
+  claim every index in result { index < groups.size and result.count_of(index) == 1 }
+
   var left: List<Size> = List.filled_by(groups.size, index => index)
   var chosen = List<Size>(), covered = Set<Size>()
   while chosen.size < limit {
+    invariant every index: Size {
+      chosen.count_of(index) + left.count_of(index) == if index < groups.size { 1 } else { 0 }
+    }
+
     best =
       left.find_min_by(index => -groups[index].count(child => not covered.has(child))) else break
     index = left.remove(best)

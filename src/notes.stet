@@ -38,6 +38,13 @@ fn find_child(register: Attendance, written: Str) -> Text {
 }
 
 fn note_playing(edit seen: Observation, child: Str, game: Int) {
+  // A note is recorded or refused. It never makes a child present, or overwrites another note.
+  claim succeeds == ((old seen).present.get(child) == :not_noted)
+  claim if succeeds { seen.present.get(child) == :playing(game) }
+  claim every other: Text {
+    other == child or seen.present.get(other) == (old seen).present.get(other)
+  }
+
   edit activity = seen.present.get(child)
     else fail Problem { message: "the attendance doesn't have {child} here at that time" }
   if activity is :playing(_) {

@@ -53,6 +53,9 @@ pub fn comparison(month: Sociogram) -> Text {
 }
 
 pub fn change(month: Sociogram, pair: Pair) -> Text {
+  claim result.starts_with("new") == (pair.change == :new)
+  claim result.starts_with("perhaps new") == (pair.change == :perhaps_new)
+
   before = "{share(pair.previous)} in {previous_month(month)}"
   match pair.change {
     :kept | :not_compared => ""
