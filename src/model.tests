@@ -66,9 +66,14 @@ test "the findings match a plain reading of the rules" (
   month =
     Sociogram(observations, names, date("2026-11-01").year_month(), Criteria { threshold, minimum })
 
-  var expected = List<Text>(), tie_counts = [0; 4]
+  var expected = List<Text>(), faded = List<Text>(), tie_counts = [0; 4]
   for a in 0..4 {
     for b in a + 1..4 {
+      if is_tie(october, a, b, threshold, minimum) == true
+          and is_tie(november, a, b, threshold, minimum) == false {
+        faded.push("{a}-{b} {shared(october, a, b)} to {shared(november, a, b)}")
+      }
+
       if is_tie(november, a, b, threshold, minimum) != true { continue }
       change = match is_tie(october, a, b, threshold, minimum) {
         some(true) => "kept"
@@ -86,12 +91,30 @@ test "the findings match a plain reading of the rules" (
     "{tie.first}-{tie.second} {tie.tally.together}/{tie.tally.chances} {tie.change.name}"
   }) == expected
 
+  expect month.faded.map(pair => {
+    "{pair.first}-{pair.second} {pair.previous.together} to {pair.tally.together}"
+  }) == faded
+
+  // With four children, either all of them are a group, or some of the threes are.
+  candidates: List<List<Size>> = [[0, 1, 2, 3], [0, 1, 2], [0, 1, 3], [0, 2, 3], [1, 2, 3]]
+  groups = candidates.filter(members => {
+    members.all(a => members.all(b => a == b or is_tie(november, a, b, threshold, minimum) == true))
+  })
+
+  expect month.groups == if groups.has([0, 1, 2, 3]) { groups[..1] } else { groups[..] }
+
   for a, child in month.children {
     others = [0, 1, 2, 3].filter(b => b != a and chances(november, a, b) > 0)
     is_isolated = others.any(b => is_tie(november, a, b, threshold, minimum) == false)
       and others.all(b => shared(november, a, b) * 100 < threshold * chances(november, a, b))
     expect child.times_noted == noted(november, a)
     expect child.times_present == chances(november, a, a)
+
+    playmates = others.filter(b => shared(november, a, b) > 0)
+    most = playmates.map(b => shared(november, a, b)).max()
+    closest =
+      playmates.filter(b => shared(november, a, b) == most).min_by(b => chances(november, a, b))
+    expect child.closest?.name == closest.map(b => names[b])
     match child.standing {
       :tied(count) => { expect count == tie_counts[a] }
       :isolated => { expect is_isolated }

@@ -71,3 +71,109 @@ test "a note can't be lost in a comment that ends with an unusual line break" {
   // At either end of a line, it can't hide anything.
   expect read("{line_break}2026-11-02 9:00 Alder{line_break}\r\n").size == 1
 }
+
+// The rest of this file compares the reading of both files with a plain model.
+type Kid = ash | birch | clover
+type Hour = Int where 9 <= it <= 12
+type Hours = away | all_day | arrives(Hour) | leaves(Hour) | only_at(Hour) | out_at(Hour)
+type Slip = short_date | no_time | unknown_name | stray_comma | remark
+
+// A line with one or two games. The children are numbered by their game, and 0 leaves one out.
+type GameNumber = Int where 0 <= it <= 2
+data Note { is_tuesday: Bool, hour: Hour, games: [GameNumber; 3], slip: Slip? }
+
+fn Note.date(self) -> Str {
+  if @is_tuesday { "2026-11-03" } else { "2026-11-02" }
+}
+
+fn Note.is_at_same_time(self, other: Note) -> Bool {
+  @is_tuesday == other.is_tuesday and @hour == other.hour
+}
+
+fn Note.names(self, kid: Kid) -> Bool { @games[Int(kid)] != 0 }
+
+fn Note.line(self) -> Text {
+  games = [1, 2]
+    .map(game => Kid.all.filter(kid => @games[Int(kid)] == game).map(kid => kid.name).join(", "))
+    .filter(game => not game.is_empty())
+    .join(" / ")
+  match @slip {
+    none => "{@date()} {@hour}:00 {games}"
+    some(:short_date) => "{@date()[5..]} {@hour}:00 {games}"
+    some(:no_time) => "{@date()} {games}"
+    some(:unknown_name) => "{@date()} {@hour}:00 {games} / dove"
+    some(:stray_comma) => "{@date()} {@hour}:00 {games},"
+    some(:remark) => "{@date()} {@hour}:00 {games} # by the stream"
+  }
+}
+
+// Zed keeps a day from being empty.
+fn attendance_line(date: Str, day: [Hours; 3]) -> Text {
+  stays = Kid.all.map(kid => match day[Int(kid)] {
+    :away => ""
+    :all_day => ", {kid.name}"
+    :arrives(hour) => ", {kid.name} (from {hour}:00)"
+    :leaves(hour) => ", {kid.name} (until {hour}:00)"
+    :only_at(hour) => ", {kid.name} (from {hour}:00 until {hour}:00)"
+    :out_at(hour) => ", {kid.name} (from {hour}:01), {kid.name} (until {hour - 1}:59)"
+  })
+
+  "{date} Zed{stays.join("")}\n"
+}
+
+fn is_here(days: [[Hours; 3]; 2], kid: Kid, note: Note) -> Bool {
+  match days[if note.is_tuesday { 1 } else { 0 }][Int(kid)] {
+    :away => false
+    :all_day => true
+    :arrives(hour) => note.hour >= hour
+    :leaves(hour) => note.hour <= hour
+    :only_at(hour) => note.hour == hour
+    :out_at(hour) => note.hour != hour
+  }
+}
+
+fn is_acceptable(note: Note, earlier: [Note], days: [[Hours; 3]; 2]) -> Bool {
+  named = Kid.all.filter(kid => note.names(kid))
+  note.slip is none and not named.is_empty() and named.all(kid => {
+    is_here(days, kid, note)
+      and not earlier.any(other => other.is_at_same_time(note) and other.names(kid))
+  })
+}
+
+test "each note is either counted or refused by its line, and chances follow the attendance" (
+  days: [[Hours; 3]; 2],
+  notes: [Note; 24],
+) {
+  register = attendance.parse(
+    attendance_line("2026-11-03", days[1]) + attendance_line("2026-11-02", days[0])
+  )
+  var text = "# November\n\n", kept = List<Note>()
+  for note in notes {
+    if is_acceptable(note, kept, days) {
+      text.add("{note.line()}\n")
+      kept.push(note)
+      continue
+    }
+
+    var refused = List<Int>()
+    _ = parse(text + note.line(), register) catch e {
+      refused = e.all.map(each => each.line_number)
+    }
+
+    expect refused == [kept.size + 3]
+  }
+
+  seen = parse(text, register)
+  looks = Map.of(kept, note => ((note.is_tuesday, note.hour), note)).values()
+  expect seen.size == looks.size
+  for a in Kid.all {
+    expect times_noted(seen, a.name) == kept.count(note => note.names(a))
+    for b in Kid.all {
+      counts = tally(seen, a.name, b.name)
+      expect counts.chances
+        == looks.count(look => is_here(days, a, look) and is_here(days, b, look))
+      expect counts.together
+        == kept.count(note => note.names(a) and note.games[Int(a)] == note.games[Int(b)])
+    }
+  }
+}
