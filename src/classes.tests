@@ -6,7 +6,7 @@ import ./sociogram { Sociogram }
 import ./ties { Criteria }
 
 // The classes with seeds below this are tried in every run, and have every kind of finding.
-pub const usual_count = 24
+pub const usual_count = 48
 
 const names: List<Text> = [
   "Alder", "Ash", "Birch", "Clover", "Dove", "Fern", "Hazel", "Lark", "Moss", "Otter", "Pip",
@@ -19,15 +19,16 @@ type Club = List<Text>
 pub fn from_seed(seed: Int) -> Sociogram {
   var rng = random.new(seed)
   roster = rng.sample(names, rng.between(1, names.size)).sorted()
-  clubs = List.filled_by(
-    rng.between(0, 2 * roster.size),
-    _ => rng.sample(roster, min(rng.between(2, 5), roster.size)),
-  )
+  club_count = rng.between(0, 2 * roster.size)
+  criteria = Criteria { threshold: rng.between(1, 40), minimum: rng.between(1, 6) }
+  make_up(edit rng, roster, club_count, criteria)
+}
 
+pub fn make_up(edit rng: Rng, roster: [Text], club_count: Size, criteria: Criteria) -> Sociogram {
+  clubs = List.filled_by(club_count, _ => rng.sample(roster, min(rng.between(2, 5), roster.size)))
   var seen = month_of_play(edit rng, "2026-11-02", roster, clubs)
   if rng.chance(0.8) { seen += month_of_play(edit rng, "2026-10-01", roster, clubs) }
 
-  criteria = Criteria { threshold: rng.between(1, 40), minimum: rng.between(1, 6) }
   Sociogram(seen, roster, date("2026-11-01").year_month(), criteria)
 }
 

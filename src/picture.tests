@@ -1,7 +1,9 @@
+import random
 import unicode
 import ./classes
 import ./helpers { Game, class_with, date, looks }
 import ./drawing { Disc, Drawing }
+import ./observation { Observation }
 import ./sociogram { Child }
 import ./ties { Criteria }
 
@@ -80,6 +82,12 @@ test "a class in which everyone is unknown isn't shown as having no ties" {
 
 // The tests from here on read the saved picture as the staff would, and compare it with the
 // findings.
+
+// Each letter is a child, and one game makes a tie.
+fn november(all: [Observation], letters: Str) -> Sociogram {
+  roster = letters.char_list().map(letter => "{letter}")
+  Sociogram(all, roster, date("2026-11-01").year_month(), Criteria { threshold: 1, minimum: 1 })
+}
 
 fn child_in(month: Sociogram, disc: Disc) -> Child {
   month.children.first_where(child => child.name == disc.name) else panic("who is {disc.name}?")
@@ -203,7 +211,7 @@ fn expect_true_ties(month: Sociogram, shown: Drawing) {
     expect line.style.get("title")
       == "{first} and {second}: {tie.tally.together} of {tie.tally.chances}{remark}"
     expect (line.style.get("stroke") == "#e2560d") == (tie.change is :new | :perhaps_new)
-    expect line.style.get("fill") == "none" and line.style.number("stroke-width") >= 1.0
+    expect line.style.get("fill") == "none"
     widths.push((tie.tally.percent(), line.style.number("stroke-width")))
   }
 
@@ -235,10 +243,7 @@ fn expect_lines_clear_of_others(shown: Drawing) {
 
 test "a tie is drawn around a child who sits between its two" {
   // Four children with three ties each are side by side on one ring.
-  seen = looks(["abcd efgh ijkl"])
-  roster = seen[0].present.keys()
-  month =
-    Sociogram(seen, roster, date("2026-11-01").year_month(), Criteria { threshold: 50, minimum: 1 })
+  month = november(looks(["abcd efgh ijkl"]), "abcdefghijkl")
   expect_lines_clear_of_others(Drawing(draw(month)))
 }
 
@@ -262,7 +267,6 @@ fn expect_true_groups(month: Sociogram, shown: Drawing) {
     expect shown.children_inside(outline) == members.sorted()
     expect outline.style.get("title") == members.join(", ")
     expect outline.style.get("fill") == badge.color
-    expect shown.discs.all(disc => disc.circle.layer > outline.layer)
     expect shown.entry_beside(badge.center).text == members.join(", ")
     expect shown.heading_over(badge.center) == "Groups in which every pair is a tie"
     due.extend(members.map(name => (name, badge.number, badge.color)))
@@ -304,14 +308,8 @@ test "a chain of friends is drawn in neighboring wedges" {
 }
 
 test "a child with many friends is drawn between the two closest" {
-  seen = looks(
-    ["ac", "ac", "ac", "ae", "ae", "ae", "ab", "ad", "af"]
-      .map(game => "?abcdef {game}")
-      .map(look => look[..])
-  )
-  roster: List<Text> = ["a", "b", "c", "d", "e", "f"]
-  month =
-    Sociogram(seen, roster, date("2026-11-01").year_month(), Criteria { threshold: 1, minimum: 1 })
+  games = ["ac", "ac", "ac", "ae", "ae", "ae", "ab", "ad", "af"].map(game => "?abcdef {game}")
+  month = november(looks(games.map(game => game[..])), "abcdef")
   order = Drawing(draw(month)).wedges().join("")
   expect order.contains("cae") or order.contains("eac")
 }
@@ -333,13 +331,81 @@ test "the top of the picture says which month it is, and how it was judged" {
   expect shown.meanings_of(shown.ties()[0]) == ["Also a tie in December"]
 }
 
-test "the picture of any class shows its findings" (seed: u32) {
-  month = classes.from_seed(seed)
+// Whether a color would stand out from the paper and the rings, which are all pale.
+fn is_dark(color: Str) -> Bool {
+  rgb = color.trim_prefix("#").parse_digits(16) else return false
+  (rgb >> 16) + ((rgb >> 8) & 255) + (rgb & 255) < 450
+}
+
+fn expect_legible(shown: Drawing) {
+  backdrop = shown.page.circles.filter(circle => circle.center == shown.center)
+  for line in shown.ties() + shown.outlines() {
+    expect is_dark(line.style.get("stroke")) and line.style.number("stroke-width") >= 1.0
+    expect backdrop.all(circle => circle.layer < line.layer)
+    expect shown.discs.all(disc => disc.circle.layer > line.layer)
+  }
+
+  expect shown.outlines().all(outline => 0.0 < outline.style.number("fill-opacity") < 0.2)
+
+  words = shown.page.labels.filter(label => label.style.get("fill") != "#ffffff")
+  for label in words {
+    expect is_dark(label.style.get("fill"))
+    expect words.count(other => (other.at - label.at).length() < 12.0) == 1
+    for disc in shown.discs.filter(disc => disc.circle.holds(label.at)) {
+      half = vec2(3.0 * F64(unicode.display_width(label.text)), 0.0)
+      expect disc.circle.holds(label.at - half) and disc.circle.holds(label.at + half)
+    }
+  }
+}
+
+test "no line or name is too faint to see or under the rings, and each name fits its disc" {
+  expect_legible(Drawing(draw(classes.from_seed(each(0..classes.usual_count)))))
+}
+
+test "the key explains the dashes, the thickness and the rings" {
+  shown = Drawing(draw(november(looks(["a b"], "2026-10-30") + looks(["ab"]), "ab")))
+  dashed = shown.key()[2].strokes[0]
+  expect shown.entry_beside(dashed[0].mix(dashed[1], 0.5)).detail
+    == "too few observations in October "
+      + "A thicker line is a larger share of the pair's chances. Children nearer the center have more ties."
+}
+
+fn expect_true_picture(month: Sociogram) {
   shown = Drawing(draw(month))
   expect_everyone_once(month, shown)
   expect_all_in_view(shown)
+  expect_legible(shown)
   expect_true_rings(month, shown)
   expect_true_ties(month, shown)
   expect_true_groups(month, shown)
   expect_lines_within_outlines(shown)
+}
+
+test "the picture of any class shows its findings" (seed: u32) {
+  expect_true_picture(classes.from_seed(seed))
+}
+
+test "so does the picture of a large class" {
+  var rng = random.new(1)
+  roster = List.filled_by(50, number => "Child {number}")
+  month = classes.make_up(edit rng, roster, 100, Criteria { threshold: 5, minimum: 3 })
+  expect month.ties.size > 100
+  expect_true_picture(month)
+}
+
+test "the page grows to hold a long list of unknown children" {
+  expect_true_picture(november(looks(["ab"]), "abcdefghijklmnopqrstuvwxyz"))
+}
+
+test "a small group is outlined even if it comes after many variations on a large one" {
+  variations = ["a", "b", "c"].flat_map(
+    first => ["d", "e", "f"].flat_map(
+      second => ["g", "h", "i"].map(third => first + second + third)
+    )
+  )
+  month = november(looks((variations + ["xyz"]).map(game => game[..])), "abcdefghixyz")
+  shown = Drawing(draw(month))
+  expect month.groups.size == 28
+  expect Set.of(shown.outlines().flat_map(outline => shown.children_inside(outline))).size == 12
+  expect_true_picture(month)
 }
