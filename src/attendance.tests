@@ -64,6 +64,23 @@ test "every line with a mistake is reported" {
     ]
 }
 
+test "stays that overlap or touch are refused, in either order" {
+  stays = each(
+    "Fern (until 12:00), Fern (from 12:00)",
+    "Fern (from 12:00), Fern (until 12:00)",
+    "Fern (from 9:00 until 14:00), Fern (from 10:00 until 11:00)",
+  )
+  expect mistakes_in("2026-11-02 {stays}")
+    == ["1: Fern is already listed for that time on 2026-11-02"]
+}
+
+test "a line that was cut short is refused" {
+  expect mistakes_in("2026-11-02\n2026-11-03 Fern (until 12:00") == [
+    "1: a name is missing",
+    "2: write Fern's hours as (from 9:30), (until 12:00) or (from 9:30 until 12:00)",
+  ]
+}
+
 test "a # inside a line is refused, and doesn't hide the children after it" {
   expect mistakes_in("2026-11-02 Child #1, Child #2")
     == ["1: expected a name, but found \"Child #1\""]

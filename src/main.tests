@@ -67,6 +67,17 @@ test "reports on the latest month" with scenarios {
   })
 }
 
+test "the order of the lines makes no difference to the report or the picture" with scenarios {
+  with_tool(() => {
+    scenarios.write_file("here2", attendance_text.lines().reversed().join("\n"))
+    scenarios.write_file("notes2", notes_text.lines().reversed().join("\n"))
+    expect run_command("here2 notes2 --min-observations 2 --svg second.svg")
+      == run_command("here notes --min-observations 2 --svg first.svg")
+    expect scenarios.read_file("first.svg") is some(svg)
+      and scenarios.read_file("second.svg") == svg
+  })
+}
+
 test "an earlier month can be chosen" with scenarios {
   with_tool(() => {
     printed = run_command("here notes --month 2026-10 --min-observations 2").stdout
