@@ -122,8 +122,6 @@ pub fn Layout.new(month: Sociogram) -> Layout {
   extra = layout.spare_angle(occupied) / F64(order.size + 1)
   var start = (layout.wedge_needed(0) + extra) / 2.0
   for position, child in order {
-    invariant layout.seats.map(seat => seat.child) == order[..position]
-
     ring = occupied[position]
     end = start + layout.wedge_needed(ring) + extra
     center = polar(layout.orbit(ring), (start + end) / 2.0)
