@@ -47,18 +47,40 @@ A year of notes on 100 children takes about a second. A threshold so low that mo
 a class are ties makes millions of groups, and takes minutes and gigabytes.
 
 ## What's proved, and what's tested
-Proved, for any observations once they've been read:
+**Proved,** for any stays and observations once they've been read:
+- A child is present at a time exactly when one of that day's stays covers it. A roster has each
+  child with a stay in its months once, and nobody else.
+- Noting that a child is playing never changes who was present, or replaces another note.
 - A pair's chances are exactly the observations at which both were present. An observation that
   either of them missed doesn't change their counts.
-- A pair is judged a tie exactly when there are enough observations and it meets the threshold.
-- A child who is named in too few of the month's observations is unknown. No child is isolated while
-  one of their pairs is at the threshold.
-- Every pair in a group that's found is a tie that month.
-- A listed tie is new exactly when the previous month's observations show that it wasn't one.
-- A child with more ties is never given a ring farther out. Each child on the roster gets exactly one
-  wedge, unless they're unknown, and then none.
+- A pair is judged a tie exactly when there are enough observations and it meets the threshold. The
+  findings list every tie, and no other pair as one, with its counts for both months.
+- A child who is named in too few of the month's observations is unknown. A child is isolated
+  exactly when at least one of their pairs can be judged, and none is at the threshold.
+- Every pair in a group that's found is a tie that month. If there are more than eight groups, eight
+  different ones are picked for the picture, and otherwise all are.
+- A tie is new exactly when the previous month's observations show that it wasn't one, and only then
+  does the remark on it begin with "new". A pair is "no longer a tie" only if it was one, and is now
+  known not to be.
+- Each child on the roster gets exactly one wedge, unless they're unknown, and then none. A child
+  with more ties is never given a ring farther out, and the outermost has just the isolated children.
 
-Only tested: reading the files, and so who was present and who is on the roster; that every tie and
-group is found; that friends sit close together, which is a search and may miss the best order; that
-discs don't overlap and outlines leave out other children; and the text and SVG that show the
-findings. Indexes and arithmetic that the compiler can't prove safe are checked at run time.
+The proofs stop at the findings, the rings' numbers and that remark. They say nothing of positions
+in pixels, of the SVG or the report's rows, or of a run that panics or doesn't finish.
+
+**Only tested:**
+- The picture. The tests read the SVG of generated classes back, by where things are drawn, and
+  compare it with the findings: the name in each disc and the label of the ring under it, the two
+  children that each line joins and what the key says of its style, who is inside each outline and
+  who has its badge, the list of unknown children, and that nothing runs off the page. They use no
+  browser, and only estimate the width of text.
+- The report, which is read back row by row in the same way.
+- Turning the two files into stays and observations, and refusing each bad line by its number. This
+  is compared with a plain model, as are the findings.
+- That the command uses the month and options that it was given, and never saves over an input.
+- That every group is found, and who a child is most often with.
+- That friends sit close together, and that lines go around other children. Both are searches, which
+  may miss the best answer.
+
+**Checked at run time:** indexes and arithmetic that the compiler can't prove safe, and that both
+children of a drawn tie have a seat.
