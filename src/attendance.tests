@@ -37,6 +37,17 @@ test "case, spacing and the way that an accent was typed don't make a second chi
   expect attendance.find_child("Zoe Oak") is none
 }
 
+test "a phone's curly apostrophe, or a pasted character that can't be seen, isn't a second child" {
+  retyped = each("O’Oak", "O'Oak\u{200b}", "O'O\u{ad}ak")
+  attendance = parse("2026-11-02 O'Oak\n2026-11-03 {retyped}")
+  expect attendance.roster([date("2026-11-02").year_month()]) == ["O'Oak"]
+  expect present(attendance, "2026-11-03", "9:30") == "O'Oak"
+}
+
+test "a name that can't be seen is missing" {
+  expect mistakes_in("2026-11-02 Alder, \u{200b}") == ["1: a name is missing"]
+}
+
 test "the roster has only the children who came in the chosen months" {
   attendance = parse("2025-11-03 Ash\n2026-10-30 Birch\n2026-11-02 Clover")
   expect attendance.roster([date("2026-11-02").year_month()]) == ["Clover"]
