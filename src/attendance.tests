@@ -105,3 +105,18 @@ test "two days with only a CR between them don't run together into a made-up chi
 // Padding mustn't turn half a time into a whole one.
 expect entries.parse_time(each("", ":30", "9", "9:3")) fails Problem { .. }
 expect mistakes_in("2026-11-02 A\u{1b}[2J").size == 1
+
+test "no invisible character in Unicode makes a child, alone or in a name" {
+  for code in 0..=0x10ffff {
+    c = Char.of(u32(code)) else continue
+    if not unicode.is_default_ignorable(c) { continue }
+
+    expect mistakes_in("2026-11-02 Ash, {c}").size == 1
+    text = "2026-11-02 Ash\n2026-11-03 A{c}sh"
+    if c.is_unsafe_to_print() {
+      expect mistakes_in(text).size == 1
+    } else {
+      expect parse(text).roster([date("2026-11-02").year_month()]) == ["Ash"]
+    }
+  }
+}

@@ -1,3 +1,5 @@
+import unicode
+import ./helpers
 import ./observation { Tally, tally, times_noted, times_present }
 
 fn read(text: Str) -> List<Observation> {
@@ -176,4 +178,41 @@ test "each note is either counted or refused by its line, and chances follow the
         == kept.count(note => note.names(a) and note.games[Int(a)] == note.games[Int(b)])
     }
   }
+}
+
+// One way to type a name. Each field chooses among things that a reader would take to be the same.
+type Choice = Int where 0 <= it <= 3
+
+data Typing {
+  is_upper: Bool,
+  has_separate_accents: Bool,
+  space: Choice,
+  apostrophe: Choice,
+  hyphen: Choice,
+  unseen: Choice,
+  unseen_at: u8,
+}
+
+fn Typing.of(self, name: Str) -> Text {
+  cased = if @is_upper { unicode.upper(name) } else { "{name}" }
+  typed = (if @has_separate_accents { unicode.nfd(cased) } else { cased })
+    .replace(" ", [" ", "  ", "\u{a0}", " \u{200b} "][@space])
+    .replace("'", ["'", "’", "‘", "ʼ"][@apostrophe])
+    .replace("-", ["-", "\u{2010}", "\u{2011}", "–"][@hyphen])
+  var letters = typed.char_list().map(c => "{c}")
+  unseen = ["", "\u{ad}", "\u{2060}", "\u{feff}"][@unseen]
+  letters.insert(Int(@unseen_at) % (letters.size + 1), unseen)
+  letters.join("")
+}
+
+test "however their names are typed, each child stays one child, and two stay two" (
+  in_attendance: Typing,
+  in_notes: Typing,
+) {
+  names: List<Text> = ["Zoé O'Oak-Elm", "Zoe O'Oak-Elm", "Zoé OOak-Elm", "Zoé O'Oak Elm"]
+  (plain, retyped) = (names.join(", "), names.map(name => in_attendance.of(name)).join(", "))
+  register = attendance.parse("2026-11-02 {plain}\n2026-11-03 {retyped}")
+  expect register.roster([helpers.date("2026-11-01").year_month()]).sorted() == names.sorted()
+  expect parse("2026-11-03 9:30 {names.map(name => in_notes.of(name)).join(" / ")}", register)
+    == parse("2026-11-03 9:30 {names.join(" / ")}", attendance.parse("2026-11-03 {plain}"))
 }
