@@ -39,7 +39,8 @@ The spec is a short brief. These readings were chosen without asking the owner.
 - A line ends with LF or CR LF. Any other line break between two words, such as a lone CR or a word
   processor's soft return, is refused, even in a comment.
 - A child can be named only once in an observation.
-- Names are shown as the attendance first spells them.
+- Two names are one child if they differ only in case, spacing, invisible characters, or how an
+  accent, an apostrophe or a hyphen was typed. They're shown as the attendance first spells them.
 - Percentages are rounded down, so a pair under the threshold never seems to have reached it.
 - "Most often with" goes by the number of games, and then by the fewer chances.
 - There are at most four rings for children with ties, each for an equal range of counts, so the

@@ -2,7 +2,6 @@
 //
 //     2026-11-02 Alder, Birch, Fern (until 12:00), Moss (from 10:30)
 import time
-import unicode
 import ./entries { Problem }
 
 // Both ends are included. An end that's none is the start or the end of the day.
@@ -67,7 +66,7 @@ fn Stay.clashes_with(self, other: Stay) -> Bool {
 // Overlapping stays are refused and not merged. Otherwise "Fern (until 12:00)", added below a line
 // that lists Fern for the whole day, would have no effect, and her afternoon would count.
 fn Attendance.add(edit self, date: time.Date, written: Stay) {
-  child = @spellings.get_or_insert(unicode.name_key(written.child), written.child)
+  child = @spellings.get_or_insert(entries.name_key(written.child), written.child)
   stay = Stay { ..written, child }
   edit stays = @days.get_or_insert(date, [])
   if stays.any(other => other.clashes_with(stay)) {
@@ -78,7 +77,7 @@ fn Attendance.add(edit self, date: time.Date, written: Stay) {
 }
 
 // Returns the attendance's own spelling of a name, or none if no such child ever came.
-pub fn Attendance.find_child(self, name: Str) -> Text? { @spellings.get(unicode.name_key(name)) }
+pub fn Attendance.find_child(self, name: Str) -> Text? { @spellings.get(entries.name_key(name)) }
 
 // Returns none if no attendance was taken that day.
 pub fn Attendance.present_at(self, date: time.Date, at: time.TimeOfDay) -> List<Text>? {
@@ -123,5 +122,5 @@ pub fn Attendance.roster(self, months: [time.YearMonth]) -> List<Text> {
   }
 
   prove every child in children.keys() { children.keys().count_of(child) == 1 }
-  children.keys().sorted_by(child => unicode.name_key(child))
+  children.keys().sorted_by(child => entries.name_key(child))
 }

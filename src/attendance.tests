@@ -1,3 +1,4 @@
+import unicode
 import ./helpers { date }
 
 fn present(attendance: Attendance, day: Str, at: Str) -> Text {

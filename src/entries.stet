@@ -69,10 +69,25 @@ const punctuation = ascii_set("/:()#")
 
 pub fn parse_name(text: Str) -> Text {
   name = text.trim()
-  if name.is_empty() { fail Problem { message: "a name is missing" } }
+  if name_key(name).is_empty() { fail Problem { message: "a name is missing" } }
   if name.find_in(punctuation) is not none or name.char_list().any(c => c.is_unsafe_to_print()) {
     fail Problem { message: "expected a name, but found \"{name}\"" }
   }
 
   name
+}
+
+// Two names are one child if they have the same key. It leaves out what a reader wouldn't notice,
+// such as what a phone does to an apostrophe, or an invisible character in pasted text.
+pub fn name_key(name: Str) -> Text {
+  var plain = ""
+  for c in name.chars {
+    match c {
+      '‘' | '’' | 'ʼ' => plain.add("'")
+      '\u{2010}' | '\u{2011}' | '–' => plain.add("-")
+      else => if not unicode.is_default_ignorable(c) { plain.push_char(c) }
+    }
+  }
+
+  unicode.name_key(unicode.words(plain).join(" "))
 }
