@@ -3,7 +3,7 @@ import unicode
 import ./classes
 import ./helpers { Game, class_with, date, looks }
 import ./drawing { Disc, Drawing }
-import ./observation { Observation }
+import ./observation { Activity, Observation }
 import ./sociogram { Child }
 import ./ties { Criteria }
 
@@ -408,4 +408,20 @@ test "a small group is outlined even if it comes after many variations on a larg
   expect month.groups.size == 28
   expect Set.of(shown.outlines().flat_map(outline => shown.children_inside(outline))).size == 12
   expect_true_picture(month)
+}
+
+// A class in which everyone plays together.
+fn one_group(roster: [Text]) -> Sociogram {
+  present = Map.of(roster, name => (name, Activity.playing(0)))
+  seen = [Observation { date: date("2026-11-02"), present }]
+  Sociogram(seen, roster, date("2026-11-01").year_month(), Criteria { threshold: 1, minimum: 1 })
+}
+
+// The widths are the ones that a browser gives.
+test "names in capitals fit their discs, and aren't cut off at the edge of the page" {
+  shown = Drawing(draw(one_group(["DORMOUSE", "HAWTHORN", "MEADOW", "MUSHROOM"])))
+  expect 2.0 * shown.discs[0].circle.radius > 78.7
+  expect shown.page.labels.all(label => {
+    label.text != "DORMOUSE, HAWTHORN, MEADOW, MUSHROOM" or label.at.x + 313.4 < shown.page.size.x
+  })
 }
