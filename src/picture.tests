@@ -1,10 +1,10 @@
 import random
-import unicode
 import ./classes
 import ./helpers { Game, class_with, date, looks }
 import ./drawing { Disc, Drawing }
 import ./observation { Activity, Observation }
 import ./sociogram { Child }
+import ./svg
 import ./ties { Criteria }
 
 test "every child is drawn once, on the rings or as unknown, and so is every tie" (
@@ -128,10 +128,8 @@ fn expect_all_in_view(shown: Drawing) {
   }
 
   for label in shown.page.labels {
-    points.push(label.at)
+    points.extend(label.bounds().corners())
     if label.style.get("text-anchor") != "middle" {
-      // Few letters are narrower than this.
-      points.push(label.at + vec2(6.0 * F64(unicode.display_width(label.text)), 0.0))
       expect shown.rings.all(ring => (label.at - shown.center).length() > ring.outer)
     }
   }
@@ -352,8 +350,7 @@ fn expect_legible(shown: Drawing) {
     expect is_dark(label.style.get("fill"))
     expect words.count(other => (other.at - label.at).length() < 12.0) == 1
     for disc in shown.discs.filter(disc => disc.circle.holds(label.at)) {
-      half = vec2(3.0 * F64(unicode.display_width(label.text)), 0.0)
-      expect disc.circle.holds(label.at - half) and disc.circle.holds(label.at + half)
+      expect label.bounds().corners().all(corner => disc.circle.holds(corner))
     }
   }
 }
@@ -417,11 +414,12 @@ fn one_group(roster: [Text]) -> Sociogram {
   Sociogram(seen, roster, date("2026-11-01").year_month(), Criteria { threshold: 1, minimum: 1 })
 }
 
-// The widths are the ones that a browser gives.
 test "names in capitals fit their discs, and aren't cut off at the edge of the page" {
-  shown = Drawing(draw(one_group(["DORMOUSE", "HAWTHORN", "MEADOW", "MUSHROOM"])))
-  expect 2.0 * shown.discs[0].circle.radius > 78.7
-  expect shown.page.labels.all(label => {
-    label.text != "DORMOUSE, HAWTHORN, MEADOW, MUSHROOM" or label.at.x + 313.4 < shown.page.size.x
-  })
+  expect_true_picture(one_group(["DORMOUSE", "HAWTHORN", "MEADOW", "MUSHROOM"]))
+}
+
+test "so do names made of any one letter, however wide it is" {
+  letters = svg.glyphs.flat_map(glyph => glyph.1.char_list()).filter(c => c is not ' ' | ':')
+  word = "{each(letters)}".repeat(9)
+  expect_true_picture(one_group(["{word}1", "{word}2", "{word}3", "{word} {word}"]))
 }

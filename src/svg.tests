@@ -25,6 +25,47 @@ pub fn Style.get(self, name: Str) -> Text { @values.get(name) else "" }
 pub fn Style.number(self, name: Str) -> F64 { to_number(@values.get(name) else "0") }
 pub fn Circle.holds(self, point: Point) -> Bool { (point - @center).length() < @radius }
 
+// The characters that tests may draw, by their widths in thousandths of the font's size. These were
+// measured in a browser, in a font that has Helvetica's widths.
+pub const glyphs: List<(Int, Text)> = [
+  (191, "'"),
+  (222, "ijlł’"),
+  (278, " !,./:;Ift"),
+  (333, "()-r"),
+  (500, "Jcksvxyz"),
+  (556, "0123456789?Labdeghnopqué–"),
+  (584, "<>"),
+  (611, "FTZß"),
+  (667, "&ABEKPSVXYÉ"),
+  (722, "CDHNRUw"),
+  (778, "GOQØ"),
+  (833, "Mmщ"),
+  (889, "%æ"),
+  (944, "Wœ"),
+  (1000, "Æ小松"),
+  (1010, "Ю"),
+  (1015, "@"),
+]
+
+fn glyph_width(c: Char) -> Int {
+  glyphs.first_where(glyph => glyph.1.contains("{c}"))?.0 else panic("{c} wasn't measured")
+}
+
+pub data Bounds { low: Point, high: Point }
+
+// From the tops of the capitals to the tails of the small letters. Bold is about a tenth wider.
+pub fn Label.bounds(self) -> Bounds {
+  size = @style.number("font-size")
+  weight = if @style.get("font-weight") == "bold" { 1.1 } else { 1.0 }
+  width = F64(@text.char_list().sum(c => glyph_width(c))) / 1000.0 * size * weight
+  left = if @style.get("text-anchor") == "middle" { @at.x - width / 2.0 } else { @at.x }
+  Bounds { low: vec2(left, @at.y - 0.75 * size), high: vec2(left + width, @at.y + 0.2 * size) }
+}
+
+pub fn Bounds.corners(self) -> List<Point> {
+  [@low, vec2(@high.x, @low.y), @high, vec2(@low.x, @high.y)]
+}
+
 // The even-odd rule, by which the SVG fills an outline.
 pub fn encloses(loops: [List<Point>], point: Point) -> Bool {
   var is_inside = false
