@@ -10,10 +10,10 @@ import ./sociogram { Sociogram }
 
 pub type Point = Vec2<F64>
 
+pub const font_size = 13.0
 pub const line_height = 14.0
 pub const margin = 15.0  // The room that is kept around each disc, for outlines and ties.
 
-const column_width = 7.2  // SVG can't measure text, so this is a generous average for one letter.
 const smallest_disc = 27.0
 
 pub data Seat { child: Size, ring: Int, start: F64, end: F64, center: Point }
@@ -27,7 +27,27 @@ pub data Layout {
 
 pub fn polar(radius: F64, angle: F64) -> Point { vec2(radius * angle.sin(), -radius * angle.cos()) }
 
-pub fn text_width(text: Str) -> F64 { F64(unicode.display_width(text)) * column_width }
+// SVG can't measure text, so this is the most that it should take in Helvetica or Arial.
+pub fn text_width(text: Str) -> F64 {
+  unicode.nfd(text).char_list().sum(c => letter_width(c)) * font_size
+}
+
+// As a share of the font's size. An accent has no columns, and an emoji or a Chinese character two.
+fn letter_width(c: Char) -> F64 {
+  match c {
+    ' ' | ',' | '.' | '\'' | 'f' | 'i' | 'j' | 'l' | 't' | 'I' => 0.28
+    '-' | 'r' => 0.34
+    'm' | 'M' => 0.84
+    'W' => 0.95
+    'w' | 'A'..='Z' => 0.78
+    'a'..='z' | '0'..='9' => 0.56
+    else => match unicode.char_width(c) {
+      0 => 0.0
+      1 => 1.02
+      else => 1.3
+    }
+  }
+}
 
 pub fn name_lines(name: Str) -> List<Text> {
   wrapping.at_spaces(name, 2.0 * smallest_disc, word => text_width(word))

@@ -26,7 +26,7 @@ pub fn draw(month: Sociogram) -> Text {
   height = number(header_height + max(2.0 * radius, side.height) + border)
 
   svg: Html = """
-    <svg xmlns="http://www.w3.org/2000/svg" width="{width}" height="{height}" viewBox="0 0 {width} {height}" font-family="Helvetica, Arial, sans-serif" font-size="13">
+    <svg xmlns="http://www.w3.org/2000/svg" width="{width}" height="{height}" viewBox="0 0 {width} {height}" font-family="Helvetica, Arial, sans-serif" font-size="{layout.font_size}">
     <title>{wording.title(month)}</title>
     <rect width="100%" height="100%" fill="{paper}"/>
     <g transform="translate({number(border)} 0)" fill="{faint_ink}">
