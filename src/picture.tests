@@ -423,3 +423,22 @@ test "so do names made of any one letter, however wide it is" {
   word = "{each(letters)}".repeat(9)
   expect_true_picture(one_group(["{word}1", "{word}2", "{word}3", "{word} {word}"]))
 }
+
+// A class in which one child belongs to every group.
+fn groups_around(name: Str, group_count: Size) -> Sociogram {
+  games: List<List<Text>> = List.filled_by(group_count, at => ["{name}", "a{at}", "b{at}"])
+  seen = games.map(game => Observation {
+    date: date("2026-11-02"),
+    present: Map.of(game, child => (child, Activity.playing(0))),
+  })
+
+  roster = Set.of(games.flat_map(game => game)).keys()
+  Sociogram(seen, roster, date("2026-11-01").year_month(), Criteria { threshold: 1, minimum: 1 })
+}
+
+test "the badges of a child who is in six groups don't cover their name" {
+  page = svg.read(draw(groups_around("Bramble", 6)))
+  [name] = page.labels.filter(label => label.text == "Bramble") else panic("Bramble has one disc")
+  expect page.circles.count(circle => circle.layer > name.layer and circle.overlaps(name.bounds()))
+    == 0
+}

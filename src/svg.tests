@@ -66,6 +66,10 @@ pub fn Bounds.corners(self) -> List<Point> {
   [@low, vec2(@high.x, @low.y), @high, vec2(@low.x, @high.y)]
 }
 
+pub fn Circle.overlaps(self, bounds: Bounds) -> Bool {
+  @holds(@center.max(bounds.low).min(bounds.high))
+}
+
 // The even-odd rule, by which the SVG fills an outline.
 pub fn encloses(loops: [List<Point>], point: Point) -> Bool {
   var is_inside = false
