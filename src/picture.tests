@@ -345,6 +345,13 @@ fn expect_legible(shown: Drawing) {
 
   expect shown.outlines().all(outline => 0.0 < outline.style.number("fill-opacity") < 0.2)
 
+  for label in shown.page.labels {
+    bounds = label.bounds()
+    expect not shown.page.circles.any(
+      circle => circle.layer > label.layer and circle.overlaps(bounds)
+    )
+  }
+
   words = shown.page.labels.filter(label => label.style.get("fill") != "#ffffff")
   for label in words {
     expect is_dark(label.style.get("fill"))
@@ -437,8 +444,10 @@ fn groups_around(name: Str, group_count: Size) -> Sociogram {
 }
 
 test "the badges of a child who is in six groups don't cover their name" {
-  page = svg.read(draw(groups_around("Bramble", 6)))
-  [name] = page.labels.filter(label => label.text == "Bramble") else panic("Bramble has one disc")
-  expect page.circles.count(circle => circle.layer > name.layer and circle.overlaps(name.bounds()))
-    == 0
+  expect_true_picture(groups_around("Bramble", 6))
+}
+
+test "no number of badges covers a name of any shape" {
+  name = each("Ash", "Juniper", "Rumpelstiltskin", "Little Red Fox", "Little Brown Wood Mouse")
+  expect_true_picture(groups_around(name, each(1..=9)))
 }
