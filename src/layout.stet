@@ -13,7 +13,9 @@ pub type Point = Vec2<F64>
 pub const font_size = 13.0
 pub const line_height = 14.0
 pub const margin = 15.0  // The room that is kept around each disc, for outlines and ties.
+pub const badge_radius = 8.5
 
+const badge_spacing = 18.0
 const smallest_disc = 27.0
 
 pub data Seat { child: Size, ring: Int, start: F64, end: F64, center: Point }
@@ -53,15 +55,34 @@ pub fn name_lines(name: Str) -> List<Text> {
   wrapping.at_spaces(name, 2.0 * smallest_disc, word => text_width(word))
 }
 
-fn disc_to_fit(name: Str) -> F64 {
+// Where a child's badges go, from the middle of their disc. They spread along its rim from the top.
+pub fn badge_offsets(disc: F64, count: Size) -> List<Point> {
+  rim = disc - 3.0
+  List.filled_by(count, at => polar(rim, (F64(at) - F64(count - 1) / 2.0) * badge_spacing / rim))
+}
+
+// Whether a name is inside a disc of this radius, and clear of the badges on it.
+fn fits(disc: F64, name: Str, badge_count: Size) -> Bool {
   lines = name_lines(name)
-  height = F64(lines.size) * line_height
-  var radius = smallest_disc
-  for line in lines {
-    radius = max(radius, vec2(text_width(line), height).length() / 2.0 + 2.0)
+  lines.all(line => {
+    corner = vec2(text_width(line), F64(lines.size) * line_height) * 0.5
+    corner.length() + 2.0 <= disc and badge_offsets(disc, badge_count).all(badge => {
+      (badge.abs() - corner).max(Vec2.zero()).length() >= badge_radius + 1.0
+    })
+  })
+}
+
+// The smallest radius that suits all of these children.
+fn disc_to_fit(month: Sociogram, children: [Size], outlined: [Size]) -> F64 {
+  var disc = smallest_disc
+  while not children.all(child => {
+    badge_count = outlined.count(group => month.groups[group].has(child))
+    fits(disc, month.children[child].name, badge_count)
+  }) {
+    disc += 1.0
   }
 
-  radius
+  disc
 }
 
 pub fn Layout.ring_width(self) -> F64 { 2.0 * @disc + margin }
@@ -101,7 +122,8 @@ fn seating_order(month: Sociogram) -> List<Size> {
   seating.arrange(month.children.size, known, bonds)
 }
 
-pub fn Layout.new(month: Sociogram) -> Layout {
+// `outlined` has the positions of the groups whose members get a badge.
+pub fn Layout.new(month: Sociogram, outlined: [Size]) -> Layout {
   claim result.seats.map(seat => seat.child) == seating_order(month)
   claim every seat in result.seats {
     match month.children[seat.child].standing {
@@ -131,9 +153,7 @@ pub fn Layout.new(month: Sociogram) -> Layout {
   tie_counts = order.map(child => month.children[child].standing.tie_count())
   rings = Rings(tie_counts.max() else 0)
   occupied = tie_counts.map(count => rings.ring_for(count))
-
-  var disc = smallest_disc
-  for child in order { disc = max(disc, disc_to_fit(month.children[child].name)) }
+  disc = disc_to_fit(month, order, outlined)
 
   // The rings widen until there's room for everyone, so that no two discs can overlap.
   var layout = Layout { rings, disc, inner_orbit: 2.5 * disc, seats: [] }

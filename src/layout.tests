@@ -4,7 +4,7 @@ test "more ties are never farther from the center, and discs keep their distance
   games: [Game; 14],
 ) {
   month = class_with(games)
-  layout = Layout(month)
+  layout = Layout(month, [])
   for a in layout.seats {
     expect a.center.length() + layout.disc < layout.outer_edge(a.ring)
     expect 0.0 < a.start < a.end < tau
@@ -23,14 +23,15 @@ fn ties_of(month: Sociogram, child: Size) -> Int {
 }
 
 test "an isolated child is on the outer ring, and an unknown one is on none" {
-  layout = Layout(class_with([Game { first: 0, second: 1 }, Game { first: 2, second: 2 }]))
+  layout = Layout(class_with([Game { first: 0, second: 1 }, Game { first: 2, second: 2 }]), [])
   expect layout.seats.map(seat => (seat.child, seat.ring)).sorted() == [(0, 0), (1, 0), (2, 1)]
 }
 
 test "a long name makes the discs larger" {
   expect name_lines("Little Red Fox") == ["Little", "Red Fox"]
-  expect disc_to_fit("Ash") == smallest_disc
-  expect 2.0 * disc_to_fit("Rumpelstiltskin") > text_width("Rumpelstiltskin")
+  expect fits(smallest_disc, "Ash", 0)
+  expect not fits(text_width("Rumpelstiltskin") / 2.0, "Rumpelstiltskin", 0)
+  expect Layout(class_with([Game { first: 0, second: 1 }]), []).disc == smallest_disc
 }
 
-expect Layout(class_with([])).seats.is_empty()
+expect Layout(class_with([]), []).seats.is_empty()

@@ -18,7 +18,7 @@ test "an outline takes in its members whole, and no part of anyone else" (
   is_member: [Bool; 10],
   is_wide: Bool,
 ) {
-  plan = Layout(class_with(games))
+  plan = Layout(class_with(games), [])
   members = plan.seats.map(seat => seat.child).filter(child => is_member[child])
   if members.size >= 3 {
     expect_only_members_inside(plan, members, if is_wide { 14.0 } else { 6.0 })

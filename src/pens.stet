@@ -37,7 +37,7 @@ pub fn badge(outlined: Outlined, center: Point) -> Html {
   label = "{outlined.group + 1}"
   font_size = if label.size <= 2 { 10.0 } else { 24.0 / F64(label.size) }
   """
-    <g transform="translate({coordinates(center)})"><circle r="8.5" fill="{outlined.color}" stroke="#ffffff"/><text y="{number(0.35 * font_size)}" font-size="{number(font_size)}" font-weight="bold" text-anchor="middle" fill="#ffffff">{label}</text></g>
+    <g transform="translate({coordinates(center)})"><circle r="{layout.badge_radius}" fill="{outlined.color}" stroke="#ffffff"/><text y="{number(0.35 * font_size)}" font-size="{number(font_size)}" font-weight="bold" text-anchor="middle" fill="#ffffff">{label}</text></g>
     """
 }
 

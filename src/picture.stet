@@ -15,8 +15,8 @@ const header_height = 112.0
 const smallest_radius = 170.0  // With the panel, this leaves room for the header's text.
 
 pub fn draw(month: Sociogram) -> Text {
-  plan = Layout(month)
   chosen = groups.choose_to_draw(month.groups, group_colors.size)
+  plan = Layout(month, chosen)
   outlined =
     List.filled_by(chosen.size, at => Outlined { group: chosen[at], color: group_colors[at] })
   side = Panel(month, outlined)
@@ -110,10 +110,8 @@ fn draw_tie(month: Sociogram, plan: Layout, tie: Pair) -> Html {
 fn draw_child(month: Sociogram, plan: Layout, seat: Seat, outlined: [Outlined]) -> Html {
   child = month.children[seat.child]
   joined = outlined.filter(each => month.groups[each.group].has(seat.child))
-  badges = List.filled_by(joined.size, at => {
-    angle = (F64(at) - F64(joined.size - 1) / 2.0) * 18.0 / (plan.disc - 3.0)
-    pens.badge(joined[at], seat.center + polar(plan.disc - 3.0, angle))
-  })
+  offsets = layout.badge_offsets(plan.disc, joined.size)
+  badges = List.filled_by(joined.size, at => pens.badge(joined[at], seat.center + offsets[at]))
 
   """
     <g class="child"><title>{child.name}: {wording.sightings(child)}</title><circle cx="{number(seat.center.x)}" cy="{number(seat.center.y)}" r="{number(plan.disc)}" fill="#ffffff" stroke="{ink}" stroke-width="1.2"/>{pens.centered(layout.name_lines(child.name), seat.center)}{badges}</g>
