@@ -3,6 +3,19 @@
 ## Open questions
 The spec is a short brief. These readings were chosen without asking the owner.
 
+- **Is an observation that names neither child a chance for the pair?** It is, if both were present,
+  since each is taken to be a look at the whole class. But if five inseparable pairs are each jotted
+  down at a minute of their own, each pair has 20%, and all ten children have "no ties". Likewise a
+  pair who were noted in just 5 of last month's 24 observations, always together, can be "new".
+  Counting only observations that name one of the two would mend both, and would change rule 1.
+- **Is a child isolated while their only friend is away all month?** Yes, if they're seen apart from
+  everyone who is here. The friend is unknown, and the tie isn't said to have ended. The child could
+  be unknown too, or have a remark that names the friend.
+- **Should the attendance be checked against a class list?** There's none, so a misspelling or a
+  missing comma ("Birch Fern") makes a new child, who is listed as unknown. The real child counts as
+  away that day, which is refused only if a note names them.
+- **Should the report stop at some number of groups?** It lists them all. With 100 children who mix
+  at random and a threshold under 10%, that can be millions of lines, and take minutes.
 - **What are a child's observations?** The ones that name the child, in company or alone. A child
   who was here all month but whom nobody wrote down is unknown, and not isolated, since the notes
   say nothing about them. Counting every observation made while they were here would turn a gap in

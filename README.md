@@ -28,7 +28,8 @@ The **attendance** says who was here each day:
 
 Each line of the **notes** is an *observation*: one look around, on a 24-hour clock, with a slash
 between games. Write down children who are playing alone too. Lines with the same date and time
-count as one observation.
+count as one observation, so give every game of one look the same time. A pair who are here and
+aren't written down count as not playing together.
 
     2026-11-02 9:30 Alder, Birch / Clover, Fern / Moss
 
@@ -72,13 +73,15 @@ in pixels, of the SVG or the report's rows, or of a run that panics or doesn't f
 - The picture. The tests read the SVG of generated classes back, by where things are drawn, and
   compare it with the findings: the name in each disc and the label of the ring under it, the two
   children that each line joins and what the key says of its style, who is inside each outline and
-  who has its badge, the list of unknown children, and that nothing runs off the page. They use no
-  browser, and only estimate the width of text.
+  who has its badge, the list of unknown children, that each name fits its disc clear of the badges,
+  and that nothing runs off the page. They use no browser, and assume Helvetica or Arial.
 - The report, which is read back row by row in the same way.
-- Turning the two files into stays and observations, and refusing each bad line by its number. This
-  is compared with a plain model, as are the findings.
+- Turning the two files into stays and observations, telling which names are the same child, and
+  refusing each bad line by its number. This is compared with a plain model, as are the findings.
 - That the command uses the month and options that it was given, and never saves over an input.
-- That every group is found, and who a child is most often with.
+- That every group is found, that every tie that has ended is listed, when a tie is "perhaps new",
+  and who a child is most often with.
+- That children with more ties are spread over the inner rings, and don't all share one.
 - That friends sit close together, and that lines go around other children. Both are searches, which
   may miss the best answer.
 

@@ -106,7 +106,7 @@ pub fn Sociogram.new(
         == :tie)
   }
 
-  // A pair isn't called new for having been away last month, or for having been overlooked then.
+  // A pair isn't called new unless both were here and noted often enough last month to be judged.
   claim every tie in result.ties {
     if tie.change == :new {
       tie.previous.chances >= criteria.minimum

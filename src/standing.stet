@@ -21,7 +21,8 @@ pub fn assess(seen: [Observation], child: Str, roster: [Text], criteria: Criteri
     count == roster.count(other => judge(seen, child, other, criteria) == :tie)
   }
 
-  // Nobody is called isolated for having been away, or while the notes point to a playmate.
+  // Nobody is called isolated for having been away, or while any pair of theirs is at the
+  // threshold, even one that can't be judged yet.
   claim if result == :isolated {
     observation.times_present(seen, child) >= criteria.minimum and every other in roster {
       if other != child and tally(seen, child, other).together > 0 {
