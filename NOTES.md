@@ -11,23 +11,6 @@ The spec is a short brief. These readings were chosen without asking the owner.
 - **Is a child isolated while their only friend is away all month?** Yes, if they're seen apart from
   everyone who is here. The friend is unknown, and the tie isn't said to have ended. The child could
   be unknown too, or have a remark that names the friend.
-- **Should the attendance be checked against a class list?** There's none, so a misspelling or a
-  missing comma ("Birch Fern") makes a new child, who is listed as unknown. The real child counts as
-  away that day, which is refused only if a note names them.
-- **Should the report stop at some number of groups?** It lists them all. With 100 children who mix
-  at random and a threshold under 10%, that can be millions of lines, and take minutes.
-- **What are a child's observations?** The ones that name the child, in company or alone. A child
-  who was here all month but whom nobody wrote down is unknown, and not isolated, since the notes
-  say nothing about them. Counting every observation made while they were here would turn a gap in
-  the teachers' attention into a finding about the child.
-- **How few is too few, and which threshold?** The brief gives no numbers. Both are options, which
-  start at 5 observations and 25%. The same 5 applies to a pair's chances, so that one game on the
-  one morning that two children shared isn't a 100% tie.
-- **Is a tie new if last month says too little about the pair,** as when a child has just joined?
-  It's shown as "perhaps new", apart from the ties that are known to be new.
-- **Can a well-observed child be unknown?** Yes, if they have no tie and either none of their pairs
-  can be judged, or a pair that can't be judged yet is at the threshold. A child whose only playmate
-  joined last week isn't called isolated.
 
 ## Rules that must always hold
 1. Being away never counts against a friendship. A pair's chances are exactly the observations at
@@ -44,6 +27,15 @@ The spec is a short brief. These readings were chosen without asking the owner.
    the attendance, is refused with its line number.
 
 ## Other rules
+- There's no class list, so every name in the attendance is a child.
+- The report lists every group, however many there are.
+- A child's observations are the ones that name them, in company or alone. A child who was here all
+  month, but whom nobody wrote down, is unknown.
+- The defaults are a threshold of 25% and 5 observations. The same 5 applies to a pair's chances.
+- A tie is "perhaps new" if the previous month has some observations, but too few to judge the pair,
+  as when a child has just joined. It's shown apart from the ties that are known to be new.
+- A well-observed child with no tie is unknown if none of their pairs can be judged, or if a pair
+  that can't be judged yet is at the threshold.
 - A child who came in the previous month, but not in this one, is listed as unknown.
 - A month with attendance but no notes can be shown. One with no attendance is refused.
 - The previous month is the calendar one, judged by the same options. An older one never stands in.

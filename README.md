@@ -26,6 +26,8 @@ The **attendance** says who was here each day:
 
     2026-11-02 Alder, Birch, Clover, Fern (until 12:00), Moss (from 9:00), Wren
 
+There's no class list, so a misspelling in the attendance shows as an extra child.
+
 Each line of the **notes** is an *observation*: one look around, on a 24-hour clock, with a slash
 between games. Write down children who are playing alone too. Lines with the same date and time
 count as one observation, so give every game of one look the same time. A pair who are here and
