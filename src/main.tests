@@ -176,3 +176,148 @@ test "a reader that goes away ends the tool with 141" with scenarios {
     expect process.wait_for_exit(1m) == 141
   })
 }
+
+const october_week = ["2026-10-05", "2026-10-06", "2026-10-07", "2026-10-08", "2026-10-09"]
+const november_week = ["2026-11-02", "2026-11-03", "2026-11-04", "2026-11-05", "2026-11-06"]
+const ten_children = "Alder, Birch, Clover, Dove, Elm, Fern, Hazel, Ivy, Lark, Moss"
+
+// The same lines for each of these dates.
+fn daily(dates: [Str], lines: [Str]) -> Text {
+  dates.flat_map(date => lines.map(line => "{date} {line}\n")).join("")
+}
+
+fn run_on(here: Str, jotted: Str, options: Str = "") -> CommandResult {
+  scenarios.write_file("here", here)
+  scenarios.write_file("notes", jotted)
+  run_command("here notes {options}")
+}
+
+test "friends who are jotted down one game at a time are ties" with scenarios {
+  here = daily(november_week, [ten_children])
+  jotted = daily(november_week, [
+    "9:30 Alder, Birch", "9:31 Clover, Dove", "9:32 Elm, Fern", "9:33 Hazel, Ivy",
+    "9:34 Lark, Moss",
+  ])
+  stdout = """
+    Playmate circles, November 2026
+    25 observations. A tie is a pair who played together in at least 25% of their chances.
+    It takes 5 observations to judge a child or a pair. October has no notes to compare with.
+
+    Children
+      Name    Here  Noted  Ties  Most often with
+      Alder     25      5     1  Birch, 5 of 5
+      Birch     25      5     1  Alder, 5 of 5
+      Clover    25      5     1  Dove, 5 of 5
+      Dove      25      5     1  Clover, 5 of 5
+      Elm       25      5     1  Fern, 5 of 5
+      Fern      25      5     1  Elm, 5 of 5
+      Hazel     25      5     1  Ivy, 5 of 5
+      Ivy       25      5     1  Hazel, 5 of 5
+      Lark      25      5     1  Moss, 5 of 5
+      Moss      25      5     1  Lark, 5 of 5
+
+    Ties
+      Alder and Birch  5 of 5  100%
+      Clover and Dove  5 of 5  100%
+      Elm and Fern     5 of 5  100%
+      Hazel and Ivy    5 of 5  100%
+      Lark and Moss    5 of 5  100%
+
+    """
+  with_tool(() => { expect run_on(here, jotted) == CommandResult { stdout } })
+}
+
+test "old friends aren't new because others were noted more often last month" with scenarios {
+  everyone = "Alder, Birch, Clover, Dove"
+  here = daily(october_week, [everyone]) + daily(november_week, [everyone])
+  jotted = daily(october_week, ["9:30 Alder, Birch / Clover, Dove"])
+    + daily(october_week, ["10:30 Clover, Dove", "11:30 Clover, Dove"])
+    + daily(october_week, ["13:30 Clover, Dove", "14:30 Clover, Dove"])
+    + daily(november_week, ["9:30 Alder, Birch / Clover, Dove"])
+  stdout = """
+    Playmate circles, November 2026
+    5 observations. A tie is a pair who played together in at least 25% of their chances.
+    It takes 5 observations to judge a child or a pair. Compared with 25 observations in October.
+
+    Children
+      Name    Here  Noted  Ties  Most often with
+      Alder      5      5     1  Birch, 5 of 5
+      Birch      5      5     1  Alder, 5 of 5
+      Clover     5      5     1  Dove, 5 of 5
+      Dove       5      5     1  Clover, 5 of 5
+
+    Ties
+      Alder and Birch  5 of 5  100%
+      Clover and Dove  5 of 5  100%
+
+    """
+  with_tool(() => { expect run_on(here, jotted) == CommandResult { stdout } })
+}
+
+test "a note on either child is a chance for the pair, if both are here" with scenarios {
+  here = "2026-11-02 Alder, Birch (until 12:00), Clover, Moss"
+  jotted = """
+    2026-11-02 9:00 Alder, Birch / Moss
+    2026-11-02 9:15 Alder, Clover
+    2026-11-02 9:30 Birch / Moss
+    2026-11-02 9:45 Clover
+    2026-11-02 10:00 Alder / Birch
+    2026-11-02 10:15 Moss
+    2026-11-02 13:00 Alder, Moss
+    """
+  stdout = """
+    Playmate circles, November 2026
+    7 observations. A tie is a pair who played together in at least 25% of their chances.
+    It takes 2 observations to judge a child or a pair. October has no notes to compare with.
+
+    No ties this month
+      Clover  most often with Alder, 1 of 5
+      Moss    most often with Alder, 1 of 6
+
+    Children
+      Name    Here  Noted  Ties  Most often with
+      Alder      7      4     1  Birch, 1 of 4
+      Birch      6      3     1  Alder, 1 of 4
+      Clover     7      2     0  Alder, 1 of 5
+      Moss       7      4     0  Alder, 1 of 6
+
+    Ties
+      Alder and Birch  1 of 4  25%
+
+    """
+  with_tool(() => {
+    expect run_on(here, jotted, "--min-observations 2") == CommandResult { stdout }
+  })
+}
+
+test "a note on another child doesn't give a pair enough chances to be judged" with scenarios {
+  here = "2026-11-02 Alder, Birch (until 12:00), Clover (from 11:00)"
+  jotted = """
+    2026-11-02 9:00 Alder, Birch
+    2026-11-02 10:00 Alder, Birch
+    2026-11-02 11:00 Birch, Clover
+    2026-11-02 11:30 Alder
+    2026-11-02 13:00 Alder / Clover
+    """
+  stdout = """
+    Playmate circles, November 2026
+    5 observations. A tie is a pair who played together in at least 25% of their chances.
+    It takes 2 observations to judge a child or a pair. October has no notes to compare with.
+
+    Unknown: too few observations to tell
+      Clover  too little is known of possible playmates
+
+    Children
+      Name    Here  Noted     Ties  Most often with
+      Alder      5      4        1  Birch, 2 of 4
+      Birch      4      3        1  Alder, 2 of 4
+      Clover     3      2  unknown  Birch, 1 of 1
+
+    Ties
+      Alder and Birch  2 of 4  50%
+
+    """
+  with_tool(() => {
+    expect run_on(here, jotted, "--min-observations 2") == CommandResult { stdout }
+  })
+}
