@@ -40,7 +40,7 @@ fn is_seen(spot: Spot) -> Bool { spot is :sandpit | :stream }
 fn noted(days: [Day], a: Int) -> Int { days.count(day => is_seen(day[a])) }
 
 fn chances(days: [Day], a: Int, b: Int) -> Int {
-  days.count(day => is_here(day[a]) and is_here(day[b]))
+  days.count(day => is_here(day[a]) and is_here(day[b]) and (is_seen(day[a]) or is_seen(day[b])))
 }
 
 fn shared(days: [Day], a: Int, b: Int) -> Int {
@@ -108,7 +108,7 @@ test "the findings match a plain reading of the rules" (
     is_isolated = others.any(b => is_tie(november, a, b, threshold, minimum) == false)
       and others.all(b => shared(november, a, b) * 100 < threshold * chances(november, a, b))
     expect child.times_noted == noted(november, a)
-    expect child.times_present == chances(november, a, a)
+    expect child.times_present == november.count(day => is_here(day[a]))
 
     playmates = others.filter(b => shared(november, a, b) > 0)
     most = playmates.map(b => shared(november, a, b)).max()

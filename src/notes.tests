@@ -169,11 +169,16 @@ test "each note is either counted or refused by its line, and chances follow the
   looks = Map.of(kept, note => ((note.is_tuesday, note.hour), note)).values()
   expect seen.size == looks.size
   for a in Kid.all {
+    expect times_present(seen, a.name) == looks.count(look => is_here(days, a, look))
     expect times_noted(seen, a.name) == kept.count(note => note.names(a))
     for b in Kid.all {
       counts = tally(seen, a.name, b.name)
-      expect counts.chances
-        == looks.count(look => is_here(days, a, look) and is_here(days, b, look))
+      expect counts.chances == looks.count(look => {
+        is_here(days, a, look)
+          and is_here(days, b, look)
+          and kept.any(note => note.is_at_same_time(look) and (note.names(a) or note.names(b)))
+      })
+
       expect counts.together
         == kept.count(note => note.names(a) and note.games[Int(a)] == note.games[Int(b)])
     }

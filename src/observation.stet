@@ -28,8 +28,12 @@ pub fn times_noted(observations: [Observation], child: Str) -> Size {
 }
 
 pub fn tally(observations: [Observation], first: Str, second: Str) -> Tally {
-  claim result.chances
-    == observations.count(each => each.present.has(first) and each.present.has(second))
+  claim result.chances == observations.count(each => {
+    each.present.get(first) is some(activity)
+      and each.present.get(second) is some(other_activity)
+      and (activity is :playing(_) or other_activity is :playing(_))
+  })
+
   claim result.together == observations.count(each => {
     each.present.get(first) is some(:playing(game))
       and each.present.get(second) is some(:playing(other_game))
@@ -58,6 +62,20 @@ pub proof fn absence_costs_nothing(
   require not missed.present.has(first) or not missed.present.has(second)
   require earlier.size + later.size < 1 << 48  // No list in memory is longer.
   claim tally(earlier + [missed] + later, first, second) == tally(earlier + later, first, second)
+}
+
+// Nor does a note that's only about other children.
+pub proof fn notes_on_others_cost_nothing(
+  earlier: [Observation],
+  other: Observation,
+  later: [Observation],
+  first: Str,
+  second: Str,
+) {
+  require other.present.get(first) is not some(:playing(_))
+  require other.present.get(second) is not some(:playing(_))
+  require earlier.size + later.size < 1 << 48
+  claim tally(earlier + [other] + later, first, second) == tally(earlier + later, first, second)
 }
 
 // Rounds down, so that a pair just under the threshold isn't shown as having reached it.

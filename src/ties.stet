@@ -43,6 +43,22 @@ pub proof fn ties_are_mutual(seen: [Observation], first: Str, second: Str, crite
   claim judge(seen, first, second, criteria) == judge(seen, second, first, criteria)
 }
 
+// Two children who are noted often enough, and never without each other, are a tie at any
+// threshold.
+pub proof fn inseparable_friends_are_a_tie(
+  seen: [Observation],
+  first: Str,
+  second: Str,
+  criteria: Criteria,
+) {
+  require first != second and times_noted(seen, first) >= criteria.minimum
+  require every each in seen {
+    if each.is_noted(first) or each.is_noted(second) { each.are_together(first, second) }
+  }
+
+  claim judge(seen, first, second, criteria) == :tie
+}
+
 // How a pair has changed since the previous month.
 pub type Change =
   | kept
