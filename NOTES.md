@@ -3,18 +3,14 @@
 ## Open questions
 The spec is a short brief. These readings were chosen without asking the owner.
 
-- **Is an observation that names neither child a chance for the pair?** It is, if both were present,
-  since each is taken to be a look at the whole class. But if five inseparable pairs are each jotted
-  down at a minute of their own, each pair has 20%, and all ten children have "no ties". Likewise a
-  pair who were noted in just 5 of last month's 24 observations, always together, can be "new".
-  Counting only observations that name one of the two would mend both, and would change rule 1.
 - **Is a child isolated while their only friend is away all month?** Yes, if they're seen apart from
   everyone who is here. The friend is unknown, and the tie isn't said to have ended. The child could
   be unknown too, or have a remark that names the friend.
 
 ## Rules that must always hold
 1. Being away never counts against a friendship. A pair's chances are exactly the observations at
-   which both children were present.
+   which both children were present and at least one of the two is named. One that either child
+   missed, or that names neither, never changes their counts.
 2. A child with too few observations is marked as unknown, never as isolated.
 3. A group is outlined only when every pair in it meets the chosen threshold, and an outline never
    takes in a child who isn't in the group.

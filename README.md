@@ -30,14 +30,15 @@ There's no class list, so a misspelling in the attendance shows as an extra chil
 
 Each line of the **notes** is an *observation*: one look around, on a 24-hour clock, with a slash
 between games. Write down children who are playing alone too. Lines with the same date and time
-count as one observation, so give every game of one look the same time. A pair who are here and
-aren't written down count as not playing together.
+count as one observation. You can note one game at a time, but two children who are noted apart at
+different minutes use two of their chances, so give every game of one look the same time.
 
     2026-11-02 9:30 Alder, Birch / Clover, Fern / Moss
 
 ## What it shows
-- A pair's **chances** are the observations at which both children were present. They're a **tie**
-  if they played together in at least the threshold's share of those.
+- A pair's **chances** are the observations at which both children were present and at least one of
+  the two is named, in company or alone. They're a **tie** if they played together in at least the
+  threshold's share of those.
 - A child who is named in too few observations is **unknown**, and is listed beside the rings, since
   the outer ring means "no ties". Such a child's pairs aren't judged, nor is a pair with too few
   chances.
@@ -54,8 +55,10 @@ a class are ties makes millions of groups, and takes minutes and gigabytes.
 - A child is present at a time exactly when one of that day's stays covers it. A roster has each
   child with a stay in its months once, and nobody else.
 - Noting that a child is playing never changes who was present, or replaces another note.
-- A pair's chances are exactly the observations at which both were present. An observation that
-  either of them missed doesn't change their counts.
+- A pair's chances are exactly the observations at which both were present and at least one is
+  named. An observation that either of them missed, or that names neither, doesn't change their
+  counts.
+- Two children who are named often enough, and always in the same game, are a tie at any threshold.
 - A pair is judged a tie exactly when there are enough observations and it meets the threshold. The
   findings list every tie, and no other pair as one, with its counts for both months.
 - A child who is named in too few of the month's observations is unknown. A child is isolated

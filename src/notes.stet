@@ -8,7 +8,7 @@ import ./entries { Problem }
 import ./observation { Activity, Observation }
 
 // Lines with the same date and time make one observation, so that two teachers who watch different
-// parts of the wood at once don't give every pair two chances.
+// parts of the wood at once don't give a pair two chances.
 pub fn parse(text: Str, register: Attendance) -> List<Observation> {
   var observations = Map<(time.Date, time.TimeOfDay), Observation>()
   var game_count = 0

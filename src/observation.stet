@@ -17,6 +17,11 @@ pub fn Observation.are_together(self, first: Str, second: Str) -> Bool {
   @is_noted(first) and @present.get(first) == @present.get(second)
 }
 
+// A teacher may jot down just one game, so a note that names neither child says nothing about them.
+fn Observation.is_chance_for(self, first: Str, second: Str) -> Bool {
+  (@is_noted(first) and @present.has(second)) or (@is_noted(second) and @present.has(first))
+}
+
 pub fn times_present(observations: [Observation], child: Str) -> Size {
   observations.count(each => each.present.has(child))
 }
@@ -42,7 +47,7 @@ pub fn tally(observations: [Observation], first: Str, second: Str) -> Tally {
 
   var together = 0, chances = 0
   for each in observations {
-    if each.present.has(first) and each.present.has(second) {
+    if each.is_chance_for(first, second) {
       chances += 1
       if each.are_together(first, second) { together += 1 }
     }

@@ -2,8 +2,12 @@ import ./helpers { looks }
 
 test "a pair's chances leave out the times when either was away" {
   seen = looks(["ab", "a b", "a ?b", "?ab", "a", "bc", "c"])
-  expect tally(seen, "a", "b") == Tally { together: 1, chances: 4 }
+  expect tally(seen, "a", "b") == Tally { together: 1, chances: 3 }
   expect tally(seen, "a", "c") == Tally { together: 0, chances: 0 }
+}
+
+test "a pair's chances leave out the notes that name neither of them" {
+  expect tally(looks(["ab", "?ab c", "?ab cd"]), "a", "b") == Tally { together: 1, chances: 1 }
 }
 
 test "being present isn't the same as being noted" {
