@@ -321,3 +321,42 @@ test "a note on another child doesn't give a pair enough chances to be judged" w
     expect run_on(here, jotted, "--min-observations 2") == CommandResult { stdout }
   })
 }
+
+test "a child with no ties is shown with last month's ties that can't be judged" with scenarios {
+  here = daily(october_week, ["Alder, Birch, Clover, Dove, Fern, Hazel, Moss, Wren"])
+    + daily(november_week, ["Alder, Birch, Hazel, Moss, Wren"])
+  jotted = daily(october_week, ["9:30 Alder, Birch / Clover, Moss / Dove, Fern, Hazel, Wren"])
+    + daily(november_week[..1], ["9:30 Alder, Birch, Moss / Hazel"])
+    + daily(november_week[1..], ["9:30 Alder, Birch / Moss / Hazel"])
+  stdout = """
+    Playmate circles, November 2026
+    5 observations. A tie is a pair who played together in at least 25% of their chances.
+    It takes 5 observations to judge a child or a pair. Compared with 5 observations in October.
+
+    No ties this month
+      Hazel  always noted alone; October's ties with Dove, Fern, Wren can't be judged
+      Moss   most often with Alder, 1 of 5; October's tie with Clover can't be judged
+
+    Unknown: too few observations to tell
+      Clover  not here for any observation
+      Dove    not here for any observation
+      Fern    not here for any observation
+      Wren    here for 5, noted in 0
+
+    Children
+      Name    Here  Noted     Ties  Most often with
+      Alder      5      5        1  Birch, 5 of 5
+      Birch      5      5        1  Alder, 5 of 5
+      Clover     0      0  unknown
+      Dove       0      0  unknown
+      Fern       0      0  unknown
+      Hazel      5      5        0
+      Moss       5      5        0  Alder, 1 of 5
+      Wren       5      0  unknown
+
+    Ties
+      Alder and Birch  5 of 5  100%
+
+    """
+  with_tool(() => { expect run_on(here, jotted) == CommandResult { stdout } })
+}
