@@ -1,7 +1,10 @@
 // Compares the findings, from the text of the two files onward, with a plain reading of the rules.
+import arrays
+import random
 import ./attendance
 import ./helpers { date }
 import ./notes
+import ./report
 import ./sociogram { Sociogram }
 import ./ties { Criteria }
 
@@ -53,18 +56,21 @@ fn is_tie(days: [Day], a: Int, b: Int, threshold: Int, minimum: Int) -> Bool? {
   shared(days, a, b) * 100 >= threshold * chances(days, a, b)
 }
 
+fn findings(october: [Day], november: [Day], criteria: Criteria) -> Sociogram {
+  var register_text = "", notes_text = ""
+  write_month("2026-11", november, edit register_text, edit notes_text)
+  write_month("2026-10", october, edit register_text, edit notes_text)
+  observations = notes.parse(notes_text, attendance.parse(register_text))
+  Sociogram(observations, names, date("2026-11-01").year_month(), criteria)
+}
+
 test "the findings match a plain reading of the rules" (
   october: [Day; 8],
   november: [Day; 8],
   threshold: Threshold,
   minimum: Minimum,
 ) {
-  var register_text = "", notes_text = ""
-  write_month("2026-11", november, edit register_text, edit notes_text)
-  write_month("2026-10", october, edit register_text, edit notes_text)
-  observations = notes.parse(notes_text, attendance.parse(register_text))
-  month =
-    Sociogram(observations, names, date("2026-11-01").year_month(), Criteria { threshold, minimum })
+  month = findings(october, november, Criteria { threshold, minimum })
 
   var expected = List<Text>(), faded = List<Text>(), tie_counts = [0; 4]
   for a in 0..4 {
@@ -121,4 +127,34 @@ test "the findings match a plain reading of the rules" (
       :unknown(_) => { expect tie_counts[a] == 0 and not is_isolated }
     }
   }
+}
+
+// November is short, so that it often has too little on a pair whom October shows to be a tie.
+test "an isolated child's row names just those of last month's ties that can't be judged" {
+  var rng = random.new(each(0..400))
+  (october, november) = (draw_days(edit rng, 16), draw_days(edit rng, 6))
+  (threshold, minimum) = (rng.between(1, 50), rng.between(1, 3))
+  month = findings(october, november, Criteria { threshold, minimum })
+
+  var expected = List<Text>()
+  for a, child in month.children {
+    friends = [0, 1, 2, 3]
+      .filter(b => b != a and is_tie(october, a, b, threshold, minimum) == true)
+      .filter(b => is_tie(november, a, b, threshold, minimum) is none)
+      .map(b => names[b])
+    if child.standing != :isolated or friends.is_empty() { continue }
+    noun = if friends.size == 1 { "tie" } else { "ties" }
+    expected.push("{child.name}; October's {noun} with {friends.join(", ")} can't be judged")
+  }
+
+  remarks = report.write(month).lines().filter_map(line => {
+    (row, remark) = line.cut(';')
+    "{try row.words().first()};{try remark}"
+  })
+
+  expect remarks == expected
+}
+
+fn draw_days(edit rng: random.Rng, count: Size) -> List<Day> {
+  List.filled_by(count, _ => arrays.map([0; 4], _ => Spot.all[rng.below(Spot.all.size)]))
 }
