@@ -1,11 +1,7 @@
 # Notes
 
 ## Open questions
-The spec is a short brief. These readings were chosen without asking the owner.
-
-- **Is a child isolated while their only friend is away all month?** Yes, if they're seen apart from
-  everyone who is here. The friend is unknown, and the tie isn't said to have ended. The child could
-  be unknown too, or have a remark that names the friend.
+None.
 
 ## Rules that must always hold
 1. Being away never counts against a friendship. A pair's chances are exactly the observations at
@@ -32,6 +28,9 @@ The spec is a short brief. These readings were chosen without asking the owner.
   as when a child has just joined. It's shown apart from the ties that are known to be new.
 - A well-observed child with no tie is unknown if none of their pairs can be judged, or if a pair
   that can't be judged yet is at the threshold.
+- A child whose only friend is away stays isolated. Their row in the report names each of last
+  month's ties that can't be judged, for any reason, in the order of the Children table. The picture
+  doesn't.
 - A child who came in the previous month, but not in this one, is listed as unknown.
 - A month with attendance but no notes can be shown. One with no attendance is refused.
 - The previous month is the calendar one, judged by the same options. An older one never stands in.

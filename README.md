@@ -42,6 +42,8 @@ different minutes use two of their chances, so give every game of one look the s
 - A child who is named in too few observations is **unknown**, and is listed beside the rings, since
   the outer ring means "no ties". Such a child's pairs aren't judged, nor is a pair with too few
   chances.
+- A child with **no ties** is listed first in the report, with any of their ties from the previous
+  month that can't be judged now, as when the friend is away.
 - A **group** is three or more children of whom every pair is a tie, and whom nobody else could
   join. The report lists them all, and the picture outlines up to eight.
 - A tie is **new** if the pair was under the threshold in the previous month, and **perhaps new**
@@ -68,10 +70,12 @@ a class are ties makes millions of groups, and takes minutes and gigabytes.
 - A tie is new exactly when the previous month's observations show that it wasn't one, and only then
   does the remark on it begin with "new". A pair is "no longer a tie" only if it was one, and is now
   known not to be.
+- The findings list, for each child, exactly those ties of the previous month that can't be judged
+  now, in the roster's order.
 - Each child on the roster gets exactly one wedge, unless they're unknown, and then none. A child
   with more ties is never given a ring farther out, and the outermost has just the isolated children.
 
-The proofs stop at the findings, the rings' numbers and that remark. They say nothing of positions
+The proofs stop at the findings, the rings' numbers and the remark on a tie. They say nothing of positions
 in pixels, of the SVG or the report's rows, or of a run that panics or doesn't finish.
 
 **Only tested:**

@@ -62,5 +62,9 @@ test "the usual classes have every kind of finding" {
   expect standings.has(:unknown(:seldom_noted)) and standings.has(:unknown(:few_chances))
   expect ties.Change.all.all(change => changes.has(change))
   expect months.any(month => month.groups.size > 8)
+  expect months.any(month => {
+    month.children.any(child => child.standing == :isolated and not child.unjudged_ties.is_empty())
+  })
+
   expect months.any(month => month.children.all(child => child.standing is :unknown(_)))
 }

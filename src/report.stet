@@ -22,12 +22,20 @@ fn section(heading: Str, rows: [List<Text>], alignments: [unicode.Align] = []) -
 
 fn isolated_rows(month: Sociogram) -> List<List<Text>> {
   month.children.filter(child => child.standing == :isolated).map(child => {
-    if child.closest is some(playmate) {
-      [child.name, "most often with {playmate.name}, {wording.share(playmate.tally)}"]
+    company = if child.closest is some(playmate) {
+      "most often with {playmate.name}, {wording.share(playmate.tally)}"
     } else {
-      [child.name, "always noted alone"]
+      "always noted alone"
     }
+
+    [child.name, company + unjudged_remark(month, child.unjudged_ties)]
   })
+}
+
+fn unjudged_remark(month: Sociogram, friends: [Text]) -> Text {
+  if friends.is_empty() { return "" }
+  noun = if friends.size == 1 { "tie" } else { "ties" }
+  "; {wording.previous_month(month)}'s {noun} with {friends.join(", ")} can't be judged"
 }
 
 fn unknown_rows(month: Sociogram) -> List<List<Text>> {

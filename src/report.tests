@@ -17,8 +17,14 @@ fn counts(tally: Tally) -> Text { "{tally.together} of {tally.chances}" }
 
 fn isolated_row(child: Child) -> Text? {
   if child.standing != :isolated { return none }
-  playmate = child.closest else return "{child.name} | always noted alone"
-  "{child.name} | most often with {playmate.name}, {counts(playmate.tally)}"
+  remark = match child.unjudged_ties {
+    [] => ""
+    [friend] => "; October's tie with {friend} can't be judged"
+    else => "; October's ties with {child.unjudged_ties.join(", ")} can't be judged"
+  }
+
+  playmate = child.closest else return "{child.name} | always noted alone{remark}"
+  "{child.name} | most often with {playmate.name}, {counts(playmate.tally)}{remark}"
 }
 
 fn unknown_row(child: Child) -> Text? {

@@ -10,7 +10,8 @@ pub data Child {
   times_present: Size,
   times_noted: Size,
   standing: Standing,
-  closest: Playmate?,  // Who they played with most times, whether or not that's a tie.
+  closest: Playmate?,         // Who they played with most times, whether or not that's a tie.
+  unjudged_ties: List<Text>,  // Last month's friends, where this month can't say if they still are.
 }
 
 pub data Playmate { name: Text, tally: Tally }
@@ -67,6 +68,13 @@ pub fn Sociogram.new(
     if times_noted(in_month(all, month), child.name) < criteria.minimum {
       child.standing is :unknown(_)
     }
+  }
+
+  claim every child in result.children {
+    child.unjudged_ties == roster.filter(other => {
+      judge(in_month_before(all, month), child.name, other, criteria) == :tie
+        and judge(in_month(all, month), child.name, other, criteria) == :unknown
+    })
   }
 
   claim every members in result.groups {
@@ -131,14 +139,20 @@ pub fn Sociogram.new(
     criteria,
     observation_count: seen.size,
     previous_observation_count: earlier.size,
-    children: roster.map(name => describe_child(seen, name, roster, criteria)),
+    children: roster.map(name => describe_child(seen, earlier, name, roster, criteria)),
     ties: current,
     faded: pairs.filter(pair => pair.change == :faded),
     groups: groups.find(roster.size, Set.of(current.map(pair => (pair.first, pair.second)))),
   }
 }
 
-fn describe_child(seen: [Observation], name: Str, roster: [Text], criteria: Criteria) -> Child {
+fn describe_child(
+  seen: [Observation],
+  earlier: [Observation],
+  name: Str,
+  roster: [Text],
+  criteria: Criteria,
+) -> Child {
   playmates = roster
     .map(other => Playmate { name: other, tally: tally(seen, name, other) })
     .filter(playmate => playmate.name != name and playmate.tally.together > 0)
@@ -148,6 +162,10 @@ fn describe_child(seen: [Observation], name: Str, roster: [Text], criteria: Crit
     times_noted: times_noted(seen, name),
     standing: standing.assess(seen, name, roster, criteria),
     closest: playmates.min_by(playmate => (-playmate.tally.together, playmate.tally.chances)),
+    unjudged_ties: roster.filter(other => {
+      judge(earlier, name, other, criteria) == :tie
+        and judge(seen, name, other, criteria) == :unknown
+    }),
   }
 }
 
