@@ -13,15 +13,6 @@ pub data Tally { together: Size, chances: Size } where together <= chances
 
 pub fn Observation.is_noted(self, child: Str) -> Bool { @present.get(child) is some(:playing(_)) }
 
-pub fn Observation.are_together(self, first: Str, second: Str) -> Bool {
-  @is_noted(first) and @present.get(first) == @present.get(second)
-}
-
-// A teacher may jot down just one game, so a note that names neither child says nothing about them.
-fn Observation.is_chance_for(self, first: Str, second: Str) -> Bool {
-  (@is_noted(first) and @present.has(second)) or (@is_noted(second) and @present.has(first))
-}
-
 pub fn times_present(observations: [Observation], child: Str) -> Size {
   observations.count(each => each.present.has(child))
 }
@@ -47,10 +38,14 @@ pub fn tally(observations: [Observation], first: Str, second: Str) -> Tally {
 
   var together = 0, chances = 0
   for each in observations {
-    if each.is_chance_for(first, second) {
-      chances += 1
-      if each.are_together(first, second) { together += 1 }
-    }
+    activity = each.present.get(first) else continue
+    other_activity = each.present.get(second) else continue
+
+    // A teacher may jot down just one game, so a note that names neither says nothing about them.
+    if activity == :not_noted and other_activity == :not_noted { continue }
+
+    chances += 1
+    if activity == other_activity { together += 1 }
   }
 
   Tally { together, chances }

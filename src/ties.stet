@@ -53,7 +53,9 @@ pub proof fn inseparable_friends_are_a_tie(
 ) {
   require first != second and times_noted(seen, first) >= criteria.minimum
   require every each in seen {
-    if each.is_noted(first) or each.is_noted(second) { each.are_together(first, second) }
+    if each.is_noted(first) or each.is_noted(second) {
+      each.present.get(first) == each.present.get(second)
+    }
   }
 
   claim judge(seen, first, second, criteria) == :tie
