@@ -360,3 +360,26 @@ test "a child with no ties is shown with last month's ties that can't be judged"
     """
   with_tool(() => { expect run_on(here, jotted) == CommandResult { stdout } })
 }
+
+test "two teachers' files can be joined, though each began with a byte-order mark" with scenarios {
+  here = "\u{feff}2026-11-02 Alder, Birch\r\n\u{feff}2026-11-03 Alder, Birch\r\n"
+  jotted = "\u{feff}2026-11-02 9:30 Alder, Birch\r\n\u{feff}# The second notebook\r\n"
+    + "\u{feff}\r\n\u{feff}2026-11-03 9:30 Alder, Birch\r\n"
+  stdout = """
+    Playmate circles, November 2026
+    2 observations. A tie is a pair who played together in at least 25% of their chances.
+    It takes 2 observations to judge a child or a pair. October has no notes to compare with.
+
+    Children
+      Name   Here  Noted  Ties  Most often with
+      Alder     2      2     1  Birch, 2 of 2
+      Birch     2      2     1  Alder, 2 of 2
+
+    Ties
+      Alder and Birch  2 of 2  100%
+
+    """
+  with_tool(() => {
+    expect run_on(here, jotted, "--min-observations 2") == CommandResult { stdout }
+  })
+}
