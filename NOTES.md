@@ -38,6 +38,7 @@ None.
   or touch are refused.
 - A line ends with LF or CR LF. Any other line break between two words, such as a lone CR or a word
   processor's soft return, is refused, even in a comment.
+- A byte-order mark is ignored at the start of any line of either file, so files can be joined.
 - A child can be named only once in an observation.
 - Two names are one child if they differ only in case, spacing, invisible characters, or how an
   accent, an apostrophe or a hyphen was typed. They're shown as the attendance first spells them.

@@ -27,12 +27,19 @@ pub fn decode(contents: [u8]) -> Str {
 pub fn read_each(text: Str, handle: fn(time.Date, Str) fails Problem) {
   var mistakes = List<Mistake>()
   for index, line in text.lines() {
-    read_line(line, handle) catch problem {
+    read_line(without_byte_order_marks(line), handle) catch problem {
       mistakes.push(Mistake { line_number: index + 1, message: problem.message })
     }
   }
 
   if not mistakes.is_empty() { fail Mistakes { all: mistakes } }
+}
+
+// Joining files leaves each one's mark at the start of a line, and several if one was empty.
+fn without_byte_order_marks(line: Str) -> Str {
+  var rest = line
+  while rest.strip_prefix("\u{feff}") is some(after) { rest = after }
+  rest
 }
 
 fn read_line(line: Str, handle: fn(time.Date, Str) fails Problem) {
