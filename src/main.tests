@@ -1,6 +1,7 @@
 // These tests run the real main on a simulated machine.
 import server/scenarios { CommandResult, run_command, start_command }
 import ./helpers
+import ./svg
 
 const attendance_text = """
   2026-10-29 Alder, Birch, Clover, Moss, Wren
@@ -73,8 +74,8 @@ test "the order of the lines makes no difference to the report or the picture" w
     scenarios.write_file("notes2", notes_text.lines().reversed().join("\n"))
     expect run_command("here2 notes2 --min-observations 2 --svg second.svg")
       == run_command("here notes --min-observations 2 --svg first.svg")
-    expect scenarios.read_file("first.svg") is some(svg)
-      and scenarios.read_file("second.svg") == svg
+    expect scenarios.read_file("first.svg") is some(first)
+      and scenarios.read_file("second.svg") == first
   })
 }
 
@@ -381,5 +382,75 @@ test "two teachers' files can be joined, though each began with a byte-order mar
     """
   with_tool(() => {
     expect run_on(here, jotted, "--min-observations 2") == CommandResult { stdout }
+  })
+}
+
+test "the line from Clover to Elm doesn't strike through the inner ring's label" with scenarios {
+  here = daily(november_week, [ten_children])
+  jotted = """
+    2026-11-02 9:30 Alder, Birch, Clover, Fern, Lark / Dove, Elm, Hazel / Ivy / Moss
+    2026-11-03 9:30 Alder, Fern / Birch, Clover, Hazel, Ivy, Lark, Moss / Dove, Elm
+    2026-11-04 9:30 Alder, Birch, Hazel, Ivy / Clover / Dove, Fern, Moss / Elm, Lark
+    2026-11-05 9:30 Alder, Birch, Fern / Clover, Elm / Dove, Hazel, Ivy, Moss / Lark
+    2026-11-06 9:30 Alder, Birch, Clover, Elm, Ivy, Lark, Moss / Dove, Hazel / Fern
+    """
+  stdout = """
+    Playmate circles, November 2026
+    5 observations. A tie is a pair who played together in at least 25% of their chances.
+    It takes 5 observations to judge a child or a pair. October has no notes to compare with.
+
+    Groups in which every pair is a tie
+      1  Alder, Birch, Clover, Ivy, Lark
+      2  Birch, Clover, Ivy, Lark, Moss
+      3  Birch, Hazel, Ivy, Moss
+      4  Alder, Birch, Fern
+      5  Clover, Elm, Lark
+      6  Dove, Hazel, Moss
+
+    Children
+      Name    Here  Noted  Ties  Most often with
+      Alder      5      5     5  Birch, 4 of 5
+      Birch      5      5     7  Alder, 4 of 5
+      Clover     5      5     6  Birch, 3 of 5
+      Dove       5      5     3  Hazel, 3 of 5
+      Elm        5      5     3  Clover, 2 of 5
+      Fern       5      5     2  Alder, 3 of 5
+      Hazel      5      5     4  Dove, 3 of 5
+      Ivy        5      5     6  Birch, 3 of 5
+      Lark       5      5     6  Birch, 3 of 5
+      Moss       5      5     6  Ivy, 3 of 5
+
+    Ties
+      Alder and Birch   4 of 5  80%
+      Alder and Fern    3 of 5  60%
+      Birch and Clover  3 of 5  60%
+      Birch and Ivy     3 of 5  60%
+      Birch and Lark    3 of 5  60%
+      Clover and Lark   3 of 5  60%
+      Dove and Hazel    3 of 5  60%
+      Hazel and Ivy     3 of 5  60%
+      Ivy and Moss      3 of 5  60%
+      Alder and Clover  2 of 5  40%
+      Alder and Ivy     2 of 5  40%
+      Alder and Lark    2 of 5  40%
+      Birch and Fern    2 of 5  40%
+      Birch and Hazel   2 of 5  40%
+      Birch and Moss    2 of 5  40%
+      Clover and Elm    2 of 5  40%
+      Clover and Ivy    2 of 5  40%
+      Clover and Moss   2 of 5  40%
+      Dove and Elm      2 of 5  40%
+      Dove and Moss     2 of 5  40%
+      Elm and Lark      2 of 5  40%
+      Hazel and Moss    2 of 5  40%
+      Ivy and Lark      2 of 5  40%
+      Lark and Moss     2 of 5  40%
+
+    """
+  with_tool(() => {
+    expect run_on(here, jotted, "--svg out.svg") == CommandResult { stdout }
+    page = svg.read(scenarios.read_file("out.svg") else "")
+    label = page.labels.first_where(each => each.text == "7–8 ties") else panic("it has no label")
+    expect page.lines_through(label).map(line => line.style.get("title")) == []
   })
 }

@@ -70,6 +70,35 @@ pub fn Circle.overlaps(self, bounds: Bounds) -> Bool {
   @holds(@center.max(bounds.low).min(bounds.high))
 }
 
+pub fn Bounds.grown(self, by: F64) -> Bounds {
+  Bounds { low: @low - vec2(by, by), high: @high + vec2(by, by) }
+}
+
+// A piece meets a box unless it's wholly beyond one side, or has all the corners to one side of it.
+fn Bounds.meets(self, from: Point, to: Point) -> Bool {
+  (low, high) = (from.min(to), from.max(to))
+  if high.x < @low.x or low.x > @high.x or high.y < @low.y or low.y > @high.y { return false }
+  sides = @corners().map(corner => (to - from).cross(corner - from))
+  sides.any(side => side <= 0.0) and sides.any(side => side >= 0.0)
+}
+
+pub fn Line.crosses(self, bounds: Bounds) -> Bool {
+  reach = bounds.grown(@style.number("stroke-width") / 2.0)
+  for points in @strokes {
+    for at in 1..points.size {
+      if reach.meets(points[at - 1], points[at]) { return true }
+    }
+  }
+
+  false
+}
+
+// The lines that are painted over a label, or that show between its letters.
+pub fn Page.lines_through(self, label: Label) -> List<Line> {
+  bounds = label.bounds()
+  @lines.filter(line => line.crosses(bounds))
+}
+
 // The even-odd rule, by which the SVG fills an outline.
 pub fn encloses(loops: [List<Point>], point: Point) -> Bool {
   var is_inside = false
