@@ -350,6 +350,17 @@ fn expect_legible(shown: Drawing) {
     expect not shown.page.circles.any(
       circle => circle.layer > label.layer and circle.overlaps(bounds)
     )
+    expect shown.page.lines_through(label).map(line => (label.text, line.style.get("title"))) == []
+  }
+
+  // A line that's hidden can still be followed, since it's only hidden right by one label, and
+  // comes out again before it reaches a child.
+  for rect in shown.page.rects {
+    [label] = shown.page.labels.filter(each => rect.bounds.holds(each.at))
+      else panic("a patch is there for one label")
+    expect label.layer > rect.layer
+    expect rect.bounds.corners().all(corner => label.bounds().grown(8.0).holds(corner))
+    expect not shown.discs.any(disc => disc.circle.overlaps(rect.bounds.grown(10.0)))
   }
 
   words = shown.page.labels.filter(label => label.style.get("fill") != "#ffffff")
@@ -362,7 +373,7 @@ fn expect_legible(shown: Drawing) {
   }
 }
 
-test "no line or name is too faint to see or under the rings, and each name fits its disc" {
+test "no line or text is too faint, covered or struck through, and each name fits its disc" {
   expect_legible(Drawing(draw(classes.from_seed(each(0..classes.usual_count)))))
 }
 

@@ -13,12 +13,14 @@ pub data Style { values: Map<Text, Text> }
 pub data Circle { center: Point, radius: F64, style: Style, layer: Int }
 pub data Label { at: Point, text: Text, style: Style, layer: Int }
 pub data Line { strokes: List<List<Point>>, style: Style, layer: Int }
+pub data Rect { bounds: Bounds, style: Style, layer: Int }
 
 pub data Page {
   size: Point = vec2(0.0, 0.0),
   circles: List<Circle> = [],
   labels: List<Label> = [],
   lines: List<Line> = [],
+  rects: List<Rect> = [],  // These don't include the background.
 }
 
 pub fn Style.get(self, name: Str) -> Text { @values.get(name) else "" }
@@ -70,6 +72,10 @@ pub fn Circle.overlaps(self, bounds: Bounds) -> Bool {
   @holds(@center.max(bounds.low).min(bounds.high))
 }
 
+pub fn Bounds.holds(self, point: Point) -> Bool {
+  @low.x <= point.x <= @high.x and @low.y <= point.y <= @high.y
+}
+
 pub fn Bounds.grown(self, by: F64) -> Bounds {
   Bounds { low: @low - vec2(by, by), high: @high + vec2(by, by) }
 }
@@ -82,7 +88,7 @@ fn Bounds.meets(self, from: Point, to: Point) -> Bool {
   sides.any(side => side <= 0.0) and sides.any(side => side >= 0.0)
 }
 
-pub fn Line.crosses(self, bounds: Bounds) -> Bool {
+fn Line.crosses(self, bounds: Bounds) -> Bool {
   reach = bounds.grown(@style.number("stroke-width") / 2.0)
   for points in @strokes {
     for at in 1..points.size {
@@ -93,10 +99,23 @@ pub fn Line.crosses(self, bounds: Bounds) -> Bool {
   false
 }
 
+// This allows for its rounded corners.
+fn Rect.holds(self, point: Point) -> Bool {
+  radius = @style.number("rx")
+  core = @bounds.grown(-radius)
+  (point - point.max(core.low).min(core.high)).length() <= radius
+}
+
+fn Style.is_opaque(self) -> Bool { @get("fill").starts_with("#") and @get("fill-opacity") == "" }
+
 // The lines that are painted over a label, or that show between its letters.
 pub fn Page.lines_through(self, label: Label) -> List<Line> {
   bounds = label.bounds()
-  @lines.filter(line => line.crosses(bounds))
+  corners = bounds.corners()
+  circles = @circles.filter(each => each.style.is_opaque() and corners.all(at => each.holds(at)))
+  rects = @rects.filter(each => each.style.is_opaque() and corners.all(at => each.holds(at)))
+  covers = circles.map(circle => circle.layer) + rects.map(rect => rect.layer)
+  @lines.filter(line => covers.all(cover => cover < line.layer) and line.crosses(bounds))
 }
 
 // The even-odd rule, by which the SVG fills an outline.
@@ -124,7 +143,7 @@ pub fn read(source: Str) -> Page {
 
 const letters = ascii_set_where(c => c is 'a'..='z')
 const known_attributes = """
-  xmlns width height viewBox class transform x y cx cy r d fill fill-opacity fill-rule stroke
+  xmlns width height viewBox class transform x y cx cy r rx d fill fill-opacity fill-rule stroke
   stroke-width stroke-dasharray stroke-linejoin font-family font-size font-weight text-anchor
   """
 
@@ -148,13 +167,20 @@ fn read_element(edit input: Scanner, outer_origin: Point, outer: Style, edit pag
     while not input.eat_token("</{tag}>") { read_element(edit input, origin, style, edit page) }
   }
 
-  layer = page.circles.size + page.labels.size + page.lines.size
+  layer = page.circles.size + page.labels.size + page.lines.size + page.rects.size
   match tag {
     "svg" => {
       page.size = vec2(own.number("width"), own.number("height"))
       expect own.get("viewBox") == "0 0 {own.get("width")} {own.get("height")}"
     }
-    "rect" => if layer > 0 { panic("the background covers something") }
+    "rect" if own.get("width") == "100%" => if layer > 0 {
+      panic("the background covers something")
+    }
+    "rect" => {
+      low = origin + vec2(own.number("x"), own.number("y"))
+      high = low + vec2(own.number("width"), own.number("height"))
+      page.rects.push(Rect { bounds: Bounds { low, high }, style, layer })
+    }
     "g" => {}
     "circle" => page.circles.push(Circle {
       center: origin + vec2(own.number("cx"), own.number("cy")),
@@ -257,4 +283,20 @@ test "shapes take their place, style and tooltip from the groups around them" {
   expect label.at == vec2(10.0, 22.0) and label.text == "<"
   expect line.strokes[0][16] == vec2(16.0, 22.0)
   expect line.strokes[1] == [vec2(11.0, 21.0), vec2(15.0, 21.0), vec2(12.0, 22.0), vec2(11.0, 21.0)]
+}
+
+test "a line shows through a label unless something opaque hides it there" {
+  (cover, is_hidden) = each(
+    ("", false),
+    (`<rect x="8" y="8" width="20" height="16" rx="3" fill="#fff"/>`, true),
+    (`<rect x="8" y="8" width="20" height="16" fill="#fff" fill-opacity="0.9"/>`, false),
+    (`<rect x="12" y="8" width="20" height="16" fill="#fff"/>`, false),
+    (`<circle cx="15" cy="15" r="15" fill="#fff"/>`, true),
+  )
+  page = read(
+    `<svg width="90" height="80" viewBox="0 0 90 80" font-size="10"><path d="M0,0 L40,40"/>`
+      + cover
+      + `<text x="10" y="20">78</text><path d="M0,40 L40,20"/></svg>`
+  )
+  expect page.lines_through(page.labels[0]).size == if is_hidden { 0 } else { 1 }
 }
