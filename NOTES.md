@@ -46,6 +46,7 @@ None.
 - "Most often with" goes by the number of games, and then by the fewer chances.
 - There are at most four rings for children with ties, each for an equal range of counts, so the
   ranges can differ between months. Each ring is labeled.
+- No line or outline shows through or over a ring's label. It passes behind a small patch.
 - Of more than eight groups, the picture picks those that take in the most children not yet
   outlined. An outline may have a hole, or come in pieces, to leave out a child.
 - The same files and options always give the same picture.

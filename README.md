@@ -83,7 +83,8 @@ in pixels, of the SVG or the report's rows, or of a run that panics or doesn't f
   compare it with the findings: the name in each disc and the label of the ring under it, the two
   children that each line joins and what the key says of its style, who is inside each outline and
   who has its badge, the list of unknown children, that each name fits its disc clear of the badges,
-  and that nothing runs off the page. They use no browser, and assume Helvetica or Arial.
+  that no line shows through a label, and that nothing runs off the page. They use no browser, and
+  assume Helvetica or Arial.
 - The report, which is read back row by row in the same way.
 - Turning the two files into stays and observations, telling which names are the same child, and
   refusing each bad line by its number. This is compared with a plain model, as are the findings.

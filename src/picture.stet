@@ -38,6 +38,7 @@ pub fn draw(month: Sociogram) -> Text {
     {draw_rings(plan)}{plan.seats.map(seat => draw_wedge(plan, seat))}
     {draw_outlines(month, plan, outlined)}
     {month.ties.map(tie => draw_tie(month, plan, tie))}
+    {draw_ring_labels(plan)}
     {plan.seats.map(seat => draw_child(month, plan, seat, outlined))}</g>
     <g transform="translate({number(side_left)} {number(header_height)})">
     {side.parts}</g>
@@ -50,6 +51,8 @@ pub fn draw(month: Sociogram) -> Text {
 // From the outermost ring inward.
 const ring_colors: [Str; 5] = ["#f3f1e6", "#e9eedc", "#dfe9d1", "#d4e3c6", "#c9ddbb"]
 
+fn ring_color(plan: Layout, ring: Int) -> Str { ring_colors[plan.rings.last - ring] }
+
 fn draw_rings(plan: Layout) -> List<Html> {
   // A lone ring labeled "no ties" would say that of a class about which nothing is known.
   if plan.seats.is_empty() {
@@ -59,8 +62,7 @@ fn draw_rings(plan: Layout) -> List<Html> {
   var parts = List<Html>()
   for ring in reverse 0..=plan.rings.last {
     parts.push("""
-      <circle r="{number(plan.outer_edge(ring))}" fill="{ring_colors[plan.rings.last - ring]}" stroke="#c3cbb8"/>
-      {pens.centered([plan.rings.label(ring)], vec2(0.0, -plan.orbit(ring)), faint_ink)}
+      <circle r="{number(plan.outer_edge(ring))}" fill="{ring_color(plan, ring)}" stroke="#c3cbb8"/>
 
       """)
   }
@@ -70,6 +72,23 @@ fn draw_rings(plan: Layout) -> List<Html> {
 
     """)
   parts
+}
+
+// Each label is on a patch of its ring's color, which hides the lines and outlines behind it. The
+// patch is kept small, so that they can still be followed.
+fn draw_ring_labels(plan: Layout) -> List<Html> {
+  if plan.seats.is_empty() { return [] }
+
+  List.filled_by(plan.rings.last + 1, ring => {
+    (label, center) = (plan.rings.label(ring), vec2(0.0, -plan.orbit(ring)))
+    size = vec2(layout.text_width(label) + 6.0, layout.line_height + 4.0)
+    corner = center - size * 0.5
+    part: Html = """
+      <rect x="{number(corner.x)}" y="{number(corner.y)}" width="{number(size.x)}" height="{number(size.y)}" rx="4" fill="{ring_color(plan, ring)}"/>{pens.centered([label], center, faint_ink)}
+
+      """
+    part
+  })
 }
 
 fn draw_wedge(plan: Layout, seat: Seat) -> Html {
