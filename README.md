@@ -47,7 +47,7 @@ different minutes use two of their chances, so give every game of one look the s
 - A **group** is three or more children of whom every pair is a tie, and whom nobody else could
   join. The report lists them all, and the picture outlines up to eight.
 - A tie is **new** if the pair was under the threshold in the previous month, and **perhaps new**
-  if that month had too few observations of them.
+  if that month had some observations, but too few to judge the pair.
 
 A year of notes on 100 children takes about a second. A threshold so low that most pairs of so large
 a class are ties makes millions of groups, and takes minutes and gigabytes.
@@ -70,6 +70,8 @@ a class are ties makes millions of groups, and takes minutes and gigabytes.
 - A tie is new exactly when the previous month's observations show that it wasn't one, and only then
   does the remark on it begin with "new". A pair is "no longer a tie" only if it was one, and is now
   known not to be.
+- A tie is perhaps new exactly when the previous month has some observations, but too few to judge
+  the pair, and only then does the remark on it say so.
 - The findings list, for each child, exactly those ties of the previous month that can't be judged
   now, in the roster's order.
 - Each child on the roster gets exactly one wedge, unless they're unknown, and then none. A child
@@ -89,8 +91,8 @@ in pixels, of the SVG or the report's rows, or of a run that panics or doesn't f
 - Turning the two files into stays and observations, telling which names are the same child, and
   refusing each bad line by its number. This is compared with a plain model, as are the findings.
 - That the command uses the month and options that it was given, and never saves over an input.
-- That every group is found, that every tie that has ended is listed, when a tie is "perhaps new",
-  and who a child is most often with.
+- That every group is found, that every tie that has ended is listed, and who a child is most often
+  with.
 - That children with more ties are spread over the inner rings, and don't all share one.
 - That friends sit close together, and that lines go around other children. Both are searches, which
   may miss the best answer.

@@ -1,5 +1,6 @@
 // These tests run the real main on a simulated machine.
 import server/scenarios { CommandResult, run_command, start_command }
+import ./drawing { Drawing }
 import ./helpers
 import ./svg
 
@@ -452,5 +453,32 @@ test "the line from Clover to Elm doesn't strike through the inner ring's label"
     page = svg.read(scenarios.read_file("out.svg") else "")
     label = page.labels.first_where(each => each.text == "7–8 ties") else panic("it has no label")
     expect page.lines_through(label).map(line => line.style.get("title")) == []
+  })
+}
+
+test "a tie is perhaps new after a month with too few observations to judge anyone" with scenarios {
+  october = ["2026-10-29", "2026-10-30"]
+  here = daily(october, ["Alder, Birch"]) + daily(november_week, ["Alder, Birch"])
+  jotted = daily(october, ["9:30 Alder / Birch"]) + daily(november_week, ["9:30 Alder, Birch"])
+  stdout = """
+    Playmate circles, November 2026
+    5 observations. A tie is a pair who played together in at least 25% of their chances.
+    It takes 5 observations to judge a child or a pair. Compared with 2 observations in October.
+
+    Children
+      Name   Here  Noted  Ties  Most often with
+      Alder     5      5     1  Birch, 5 of 5
+      Birch     5      5     1  Alder, 5 of 5
+
+    Ties
+      Alder and Birch  5 of 5  100%  perhaps new (too few observations in October)
+
+    """
+  with_tool(() => {
+    expect run_on(here, jotted, "--svg out.svg") == CommandResult { stdout }
+    shown = Drawing(scenarios.read_file("out.svg") else "")
+    [line] = shown.ties() else panic("there's one tie")
+    expect shown.meanings_of(line) == ["Perhaps new"]
+    expect line.style.get("stroke") == "#e2560d" and line.style.get("stroke-dasharray") == "7 5"
   })
 }

@@ -114,6 +114,15 @@ pub fn Sociogram.new(
         == :tie)
   }
 
+  // However few observations last month had, a tie that they can't settle is "perhaps new".
+  claim every tie in result.ties {
+    (tie.change == :not_compared) == in_month_before(all, month).is_empty()
+      and (tie.change == :perhaps_new)
+        == (not in_month_before(all, month).is_empty()
+          and judge(in_month_before(all, month), roster[tie.first], roster[tie.second], criteria)
+            == :unknown)
+  }
+
   // A pair isn't called new unless both were here and noted often enough last month to be judged.
   claim every tie in result.ties {
     if tie.change == :new {
