@@ -1,5 +1,4 @@
 // Compares the findings, from the text of the two files onward, with a plain reading of the rules.
-import arrays
 import random
 import ./attendance
 import ./helpers { date }
@@ -156,5 +155,9 @@ test "an isolated child's row names just those of last month's ties that can't b
 }
 
 fn draw_days(edit rng: random.Rng, count: Size) -> List<Day> {
-  List.filled_by(count, _ => arrays.map([0; 4], _ => Spot.all[rng.below(Spot.all.size)]))
+  List.filled_by(count, _ => {
+    var day = [Spot.away; 4]
+    for edit spot in day { spot = Spot.all[rng.below(Spot.all.size)] }
+    day
+  })
 }
