@@ -60,7 +60,8 @@ a class are ties makes millions of groups, and takes minutes and gigabytes.
 - A pair's chances are exactly the observations at which both were present and at least one is
   named. An observation that either of them missed, or that names neither, doesn't change their
   counts.
-- Two children who are named often enough, and always in the same game, are a tie at any threshold.
+- Two children who are named often enough, and neither of them ever without the other in the same
+  game, are a tie at any threshold.
 - A pair is judged a tie exactly when there are enough observations and it meets the threshold. The
   findings list every tie, and no other pair as one, with its counts for both months.
 - A child who is named in too few of the month's observations is unknown. A child is isolated
@@ -77,8 +78,8 @@ a class are ties makes millions of groups, and takes minutes and gigabytes.
 - Each child on the roster gets exactly one wedge, unless they're unknown, and then none. A child
   with more ties is never given a ring farther out, and the outermost has just the isolated children.
 
-The proofs stop at the findings, the rings' numbers and the remark on a tie. They say nothing of positions
-in pixels, of the SVG or the report's rows, or of a run that panics or doesn't finish.
+The proofs stop at the findings, the rings' numbers and the remark on a tie. They say nothing of
+positions in pixels, of the SVG or the report's rows, or of a run that panics or doesn't finish.
 
 **Only tested:**
 - The picture. The tests read the SVG of generated classes back, by where things are drawn, and
