@@ -49,8 +49,9 @@ different minutes use two of their chances, so give every game of one look the s
 - A tie is **new** if the pair was under the threshold in the previous month, and **perhaps new**
   if that month had some observations, but too few to judge the pair.
 
-A year of notes on 100 children takes about a second. A threshold so low that most pairs of so large
-a class are ties makes millions of groups, and takes minutes and gigabytes.
+A year of notes on 100 children, with ten looks a day, takes about a second. If each of their games
+has a minute of its own, it takes half a minute and nearly a gigabyte. A threshold so low that most
+pairs of so large a class are ties makes millions of groups, and takes minutes and gigabytes.
 
 ## What's proved, and what's tested
 **Proved,** for any stays and observations once they've been read:
