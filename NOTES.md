@@ -17,6 +17,12 @@ None.
    picture.
 7. A note is never silently dropped or guessed at. One that can't be read, or that disagrees with
    the attendance, is refused with its line number.
+8. A child is missing from the overview's "To watch" only if the latest month that judges them shows
+   a tie. Being away or unnoted never clears a month with no ties, and never counts as one.
+9. Each number or `?` in the overview's first table and in the chart agrees with that month's own
+   report, under the same options.
+10. Every child who came in an overview's months appears once in each of its tables, and once in the
+    chart.
 
 ## Other rules
 - There's no class list, so every name in the attendance is a child.
@@ -51,3 +57,12 @@ None.
   outlined. An outline may have a hole, or come in pieces, to leave out a child.
 - The same files and options always give the same picture.
 - `--svg` replaces an existing file, unless it's one of the two inputs.
+- An overview knows nothing of the months before `--since`. A child who came only then has no row,
+  and a tie from then is never a "last tie".
+- A month in which a child's only friend was away counts as one with no ties, as in its own report.
+- A `--since` after the last month is refused only once the options, the files, the month and the
+  name of the picture have passed. Whether the picture could be saved isn't tried.
+- The chart's shades run up to the most ties in that chart, so they can differ between charts. No
+  ties is outside that scale, and is the only red.
+- In the chart, the children who aren't to be watched follow in the tables' order. Remarks wrap, and
+  the page grows to fit. A name or a remark is never shortened.
