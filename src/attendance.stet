@@ -124,3 +124,18 @@ pub fn Attendance.roster(self, months: [time.YearMonth]) -> List<Text> {
   prove every child in children.keys() { children.keys().count_of(child) == 1 }
   children.keys().sorted_by(child => entries.name_key(child))
 }
+
+// A child who came last month and has been away since is still in a month's report, as unknown.
+pub fn Attendance.report_roster(self, month: time.YearMonth) -> List<Text> {
+  @roster([month, month.plus_months(-1) else month])
+}
+
+// Lists the months from `first` to `last` that have attendance, oldest first.
+pub fn Attendance.months_from(
+  self,
+  first: time.YearMonth,
+  last: time.YearMonth,
+) -> List<time.YearMonth> {
+  months = Set.of(@days.keys().map(date => date.year_month()))
+  months.keys().filter(month => first <= month and month <= last).sorted()
+}

@@ -2,9 +2,11 @@
 import cli
 import io
 import time
-import ./attendance
+import ./attendance { Attendance }
 import ./entries { Mistakes }
 import ./notes
+import ./observation { Observation }
+import ./overview { Overview }
 import ./picture
 import ./report
 import ./sociogram { Sociogram }
@@ -16,6 +18,7 @@ data Options {
   notes: cli.File,               // lines such as: 2026-11-02 9:30 Alder, Birch / Fern
   svg: cli.File?,                // where to save the picture
   month: time.YearMonth?,        // the month to show, if not the latest in the notes
+  since: time.YearMonth?,        // show an overview, from this month to that one
   threshold: ties.Percent = 25,  // how much of a pair's chances it takes to make a tie
   minimum: ties.Minimum = 5,     // how many observations it takes to judge a child or a pair
 }
@@ -25,6 +28,7 @@ Options is cli.Cli {
   notes as "NOTES",
   svg as "--svg FILE",
   month as "--month YYYY-MM",
+  since as "--since YYYY-MM",
   threshold as "--threshold PERCENT",
   minimum as "--min-observations N"
 }
@@ -49,47 +53,72 @@ fn parse_file<T: Owned>(file: cli.File, parse: fn(Str) -> T fails Mistakes) -> T
   }
 }
 
-fn study(options: Options) -> Sociogram {
-  register = parse_file(options.attendance, text => attendance.parse(text))
-  observations = parse_file(options.notes, text => notes.parse(text, register))
-
+fn month_to_show(
+  chosen: time.YearMonth?,
+  register: Attendance,
+  observations: [Observation],
+) -> time.YearMonth {
   latest = observations.map(each => each.date.year_month()).max()
-  month = options.month
+  month = chosen
     else latest
     else fail Failure { trouble: :bad_input, messages: ["the notes have no observations"] }
   if register.roster([month]).is_empty() {
     fail Failure { trouble: :bad_input, messages: ["the attendance has no days in {month}"] }
   }
 
-  // A child who came last month and has been away since is still on the roster, as unknown.
-  roster = register.roster([month, month.plus_months(-1) else month])
-  criteria = Criteria { threshold: options.threshold, minimum: options.minimum }
-  Sociogram(observations, roster, month, criteria)
+  month
 }
 
-fn save_picture(month: Sociogram, file: cli.File, inputs: [cli.File]) {
-  for input in inputs {
-    if io.is_same_file(file.path(), input.path()) {
+fn protect_inputs(options: Options) {
+  file = options.svg else return
+  for input in [options.attendance, options.notes] {
+    is_input = io.is_same_file(file.path(), input.path()) catch e {
+      fail Failure { trouble: :cannot_save, messages: [e.unquoted()] }
+    }
+
+    if is_input {
       fail Failure {
         trouble: :bad_option,
         messages: ["the picture would overwrite {input.text()}"],
       }
     }
   }
+}
 
-  io.save_or_print(file.path(), add => add(picture.draw(month)))
+fn save_picture_if_asked(options: Options, draw: fn() -> Text) {
+  file = options.svg else return
+  io.save_or_print(file.path(), add => add(draw())) catch e {
+    fail Failure { trouble: :cannot_save, messages: [e.unquoted()] }
+  }
+}
+
+fn print_report(text: Str) {
+  io.with_stdout(add => add(text)) catch e {
+    fail Failure { trouble: :cannot_save, messages: ["the report is incomplete: {e.unquoted()}"] }
+  }
 }
 
 fn run(options: Options) {
-  month = study(options)
-  if options.svg is some(file) {
-    save_picture(month, file, [options.attendance, options.notes]) catch io.Error(e) {
-      fail Failure { trouble: :cannot_save, messages: [e.unquoted()] }
-    }
-  }
+  register = parse_file(options.attendance, text => attendance.parse(text))
+  observations = parse_file(options.notes, text => notes.parse(text, register))
+  month = month_to_show(options.month, register, observations)
+  protect_inputs(options)
 
-  io.with_stdout(add => add(report.write(month))) catch e {
-    fail Failure { trouble: :cannot_save, messages: ["the report is incomplete: {e.unquoted()}"] }
+  criteria = Criteria { threshold: options.threshold, minimum: options.minimum }
+  if options.since is some(since) {
+    if since > month {
+      fail Failure {
+        trouble: :bad_option,
+        messages: ["--since {since} is later than the last month, {month}"],
+      }
+    }
+
+    findings = Overview(observations, register, register.months_from(since, month), criteria)
+    print_report(report.write_overview(findings))
+  } else {
+    findings = Sociogram(observations, register.report_roster(month), month, criteria)
+    save_picture_if_asked(options, () => picture.draw(findings))
+    print_report(report.write(findings))
   }
 }
 

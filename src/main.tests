@@ -482,3 +482,63 @@ test "a tie is perhaps new after a month with too few observations to judge anyo
     expect line.style.get("stroke") == "#e2560d" and line.style.get("stroke-dasharray") == "7 5"
   })
 }
+
+test "an overview has the months in its span that have attendance, and who came in them"
+    with scenarios {
+  here = """
+    2027-02-01 Alder, Yarrow
+    2027-01-04 birch, Alder
+    2026-10-05 Alder, Birch, Clover
+    2026-11-02 Alder, Acorn
+    2026-08-31 Alder, Oak
+    """
+  jotted = """
+    2026-08-31 9:00 Alder, Oak
+    2026-10-05 9:00 Alder, Birch / Clover
+    2027-01-04 9:00 Alder, Birch
+    """
+  stdout = """
+    Playmate circles, October 2026 to January 2027
+    A tie is a pair who played together in at least 25% of their chances.
+    It takes 1 observation to judge a child or a pair.
+
+    Ties each month (? unknown, - didn't come)
+      Name    2026-10  2026-11  2027-01
+      Acorn         -        ?        -
+      Alder         1        ?        1
+      birch         1        -        1
+      Clover        0        -        -
+
+    """
+  with_tool(() => {
+    expect run_on(here, jotted, "--since 2026-09 --min-observations 1") == CommandResult { stdout }
+  })
+}
+
+const autumn = "2026-10-05 Alder, Birch\n2026-11-05 Alder, Birch\n2026-12-05 Alder, Birch\n"
+const autumn_notes = "2026-10-05 9:00 Alder, Birch\n2026-11-05 9:00 Alder, Birch\n"
+
+test "a --since after the last month is refused, and nothing is printed or saved" with scenarios {
+  with_tool(() => {
+    expect run_on(autumn, autumn_notes, "--since 2026-12")
+      == refusal(2, ["--since 2026-12 is later than the last month, 2026-11"])
+    expect run_command("here notes --since 2026-11 --month 2026-10 --svg out.svg")
+      == refusal(2, ["--since 2026-11 is later than the last month, 2026-10"])
+    expect scenarios.read_file("out.svg") is none
+    expect run_command("here notes --since 2026-13").exit_code == 2
+  })
+}
+
+test "whatever is refused without --since is refused first with it" with scenarios {
+  since = each("--since 2026-10", "--since 2030-01")
+  with_tool(() => {
+    expect run_on(autumn, autumn_notes, "{since} --month 2027-01")
+      == refusal(1, ["the attendance has no days in 2027-01"])
+    expect run_command("here empty {since}") == refusal(1, ["the notes have no observations"])
+    expect run_command("here lost {since}") == refusal(2, ["lost: no such file or folder"])
+    expect run_command("here notes {since} --svg notes")
+      == refusal(2, ["the picture would overwrite notes"])
+    expect run_on(autumn, "2026-10-05 9:00 Aldre", since)
+      == refusal(1, ["notes:1: nobody in the attendance is called Aldre"])
+  })
+}

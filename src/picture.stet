@@ -32,7 +32,7 @@ pub fn draw(month: Sociogram) -> Text {
     <g transform="translate({number(border)} 0)" fill="{faint_ink}">
     <text y="48" font-size="26" font-weight="bold" fill="{ink}">{wording.title(month)}</text>
     <text y="72">{wording.basis(month)}</text>
-    <text y="90">{wording.minimum(month)} {wording.comparison(month)}</text>
+    <text y="90">{wording.minimum(month.criteria)} {wording.comparison(month)}</text>
     </g>
     <g transform="translate({number(border + radius)} {number(header_height + radius)})">
     {draw_rings(plan)}{plan.seats.map(seat => draw_wedge(plan, seat))}

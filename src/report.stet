@@ -1,10 +1,12 @@
-// Writes a month's findings as text. The children who could be overlooked come first.
+// Writes a month's findings, or an overview, as text. The children who could be overlooked come
+// first.
 import unicode
+import ./overview { Overview, Record }
 import ./sociogram { Pair, Sociogram }
 import ./wording
 
 pub fn write(month: Sociogram) -> Text {
-  "{wording.title(month)}\n{wording.basis(month)}\n{wording.minimum(month)} {wording.comparison(month)}\n"
+  "{wording.title(month)}\n{wording.basis(month)}\n{wording.minimum(month.criteria)} {wording.comparison(month)}\n"
     + section("No ties this month", isolated_rows(month))
     + section("Unknown: too few observations to tell", unknown_rows(month))
     + section("Groups in which every pair is a tie", group_rows(month), [:right])
@@ -76,4 +78,22 @@ fn pair_rows(month: Sociogram, pairs: [Pair]) -> List<List<Text>> {
     "{pair.tally.percent()}%",
     wording.change(month, pair),
   ])
+}
+
+pub fn write_overview(span: Overview) -> Text {
+  "{wording.opening(span).join("\n")}\n" + by_month(
+    "Ties each month (? unknown, - didn't come)",
+    span,
+    record => wording.ties_entry(record),
+  )
+}
+
+// A table with a row for each child and a column for each month.
+fn by_month(heading: Str, span: Overview, entry: fn(Record) -> Text) -> Text {
+  var rows: List<List<Text>> = [["Name"] + span.months.map(month => "{month}")]
+  for child in span.children {
+    rows.push([child.name] + child.records.map(record => entry(record)))
+  }
+
+  section(heading, rows, [unicode.Align.left] + List.filled(span.months.size, unicode.Align.right))
 }

@@ -1,24 +1,30 @@
 // Phrases that the report and the picture share, so that the two always agree.
 import time
 import ./observation { Tally }
+import ./overview { Overview, Record }
 import ./sociogram { Child, Pair, Sociogram }
 import ./standing { Doubt }
+import ./ties { Criteria }
 
-fn month_name(month: time.YearMonth) -> Str { time.month_names[month.month - 1] }
+fn month_and_year(month: time.YearMonth) -> Text {
+  "{time.month_names[month.month - 1]} {month.year}"
+}
 
 pub fn previous_month(month: Sociogram) -> Str { time.month_names[(month.month.month + 10) % 12] }
 
-pub fn title(month: Sociogram) -> Text {
-  "Playmate circles, {month_name(month.month)} {month.month.year}"
-}
+pub fn title(month: Sociogram) -> Text { "Playmate circles, {month_and_year(month.month)}" }
 
 pub fn basis(month: Sociogram) -> Text {
   observations = month.observation_count.with_noun("observation", "observations")
-  "{observations}. A tie is a pair who played together in at least {month.criteria.threshold}% of their chances."
+  "{observations}. {threshold(month.criteria)}"
 }
 
-pub fn minimum(month: Sociogram) -> Text {
-  "It takes {month.criteria.minimum.with_noun("observation", "observations")} to judge a child or a pair."
+fn threshold(criteria: Criteria) -> Text {
+  "A tie is a pair who played together in at least {criteria.threshold}% of their chances."
+}
+
+pub fn minimum(criteria: Criteria) -> Text {
+  "It takes {criteria.minimum.with_noun("observation", "observations")} to judge a child or a pair."
 }
 
 pub fn share(tally: Tally) -> Text { "{tally.together} of {tally.chances}" }
@@ -62,5 +68,24 @@ pub fn change(month: Sociogram, pair: Pair) -> Text {
     :new => "new ({before})"
     :perhaps_new => "perhaps new (too few observations in {previous_month(month)})"
     :faded => "was {before}"
+  }
+}
+
+// An overview's title, and the two lines below it.
+pub fn opening(span: Overview) -> [Text; 3] {
+  (first, last) = (span.months[0], span.months[span.months.size - 1])
+  [
+    "Playmate circles, {month_and_year(first)} to {month_and_year(last)}",
+    threshold(span.criteria),
+    minimum(span.criteria),
+  ]
+}
+
+pub fn ties_entry(record: Record) -> Text {
+  match record.standing {
+    none => "-"
+    some(:unknown(_)) => "?"
+    some(:isolated) => "0"
+    some(:tied(count)) => "{count}"
   }
 }
