@@ -509,6 +509,13 @@ test "an overview has the months in its span that have attendance, and who came 
       birch         1        -        1
       Clover        0        -        -
 
+    Noted alone
+      Name    2026-10  2026-11  2027-01
+      Acorn         -   0 of 0        -
+      Alder    0 of 1   0 of 0   0 of 1
+      birch    0 of 1        -   0 of 1
+      Clover   1 of 1        -        -
+
     """
   with_tool(() => {
     expect run_on(here, jotted, "--since 2026-09 --min-observations 1") == CommandResult { stdout }
@@ -540,5 +547,13 @@ test "whatever is refused without --since is refused first with it" with scenari
       == refusal(2, ["the picture would overwrite notes"])
     expect run_on(autumn, "2026-10-05 9:00 Aldre", since)
       == refusal(1, ["notes:1: nobody in the attendance is called Aldre"])
+  })
+}
+
+test "children on separate lines of one observation are each alone" with scenarios {
+  jotted = "2026-10-05 9:00 Alder\n2026-10-05 9:00 Birch\n2026-10-05 10:00 Alder, Birch"
+  with_tool(() => {
+    printed = run_on(autumn, jotted, "--since 2026-10").stdout
+    expect printed.ends_with("  Alder   1 of 2\n  Birch   1 of 2\n")
   })
 }

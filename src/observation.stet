@@ -23,6 +23,16 @@ pub fn times_noted(observations: [Observation], child: Str) -> Size {
   observations.count(each => each.is_noted(child))
 }
 
+// A child is alone in a game of one. One who was present but not noted isn't known to be.
+pub fn times_alone(observations: [Observation], child: Str) -> Size {
+  observations.count(each => each.is_alone(child))
+}
+
+fn Observation.is_alone(self, child: Str) -> Bool {
+  some(:playing(game)) = @present.get(child) else return false
+  @present.all((other, activity) => other == child or activity != :playing(game))
+}
+
 pub fn tally(observations: [Observation], first: Str, second: Str) -> Tally {
   claim result.chances == observations.count(each => {
     each.present.get(first) is some(activity)

@@ -17,3 +17,8 @@ test "being present isn't the same as being noted" {
 }
 
 expect Tally { together: 2, chances: 3 }.percent() == 66
+
+test "a child is alone only in a game of one" {
+  seen = looks(["a", "a bc ?d", "ab c", "?a b", "?ab", "b"])
+  expect ["a", "b", "c", "d"].map(child => times_alone(seen, child)) == [2, 2, 1, 0]
+}

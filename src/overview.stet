@@ -1,7 +1,7 @@
 // Gathers what several months show of each child.
 import time
 import ./attendance { Attendance }
-import ./observation { Observation }
+import ./observation { Observation, times_alone, times_noted }
 import ./sociogram { in_month }
 import ./standing { Standing }
 import ./ties { Criteria }
@@ -10,6 +10,8 @@ import ./ties { Criteria }
 pub data Record {
   month: time.YearMonth,
   standing: Standing?,  // This is none if they didn't come.
+  times_noted: Size,
+  times_alone: Size,
 }
 
 // `records` has one for each of the overview's months.
@@ -51,5 +53,7 @@ fn records_for(
     } else {
       none
     },
+    times_noted: times_noted(seen, name),
+    times_alone: times_alone(seen, name),
   })
 }

@@ -81,11 +81,10 @@ fn pair_rows(month: Sociogram, pairs: [Pair]) -> List<List<Text>> {
 }
 
 pub fn write_overview(span: Overview) -> Text {
-  "{wording.opening(span).join("\n")}\n" + by_month(
-    "Ties each month (? unknown, - didn't come)",
-    span,
-    record => wording.ties_entry(record),
-  )
+  ties_heading = "Ties each month (? unknown, - didn't come)"
+  "{wording.opening(span).join("\n")}\n"
+    + by_month(ties_heading, span, record => wording.ties_entry(record))
+    + by_month("Noted alone", span, record => wording.alone_entry(record))
 }
 
 // A table with a row for each child and a column for each month.

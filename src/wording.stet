@@ -89,3 +89,7 @@ pub fn ties_entry(record: Record) -> Text {
     some(:tied(count)) => "{count}"
   }
 }
+
+pub fn alone_entry(record: Record) -> Text {
+  if record.standing is none { "-" } else { "{record.times_alone} of {record.times_noted}" }
+}
