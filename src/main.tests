@@ -502,6 +502,10 @@ test "an overview has the months in its span that have attendance, and who came 
     A tie is a pair who played together in at least 25% of their chances.
     It takes 1 observation to judge a child or a pair.
 
+    To watch
+      Clover  no ties in 2026-10; alone 1 of 1 in 2026-10; last here in 2026-10
+      Acorn   never judged; last here in 2026-11
+
     Ties each month (? unknown, - didn't come)
       Name    2026-10  2026-11  2027-01
       Acorn         -        ?        -
@@ -555,5 +559,294 @@ test "children on separate lines of one observation are each alone" with scenari
   with_tool(() => {
     printed = run_on(autumn, jotted, "--since 2026-10").stdout
     expect printed.ends_with("  Alder   1 of 2\n  Birch   1 of 2\n")
+  })
+}
+
+test "an overview says whom to watch, though they're unknown in the last month" with scenarios {
+  here = """
+    2026-09-05 Alder, Birch, Clover, Moss, Sorrel, Wren
+    2026-10-05 Alder, Birch, Clover, Moss, Sorrel, Wren
+    2026-11-05 Acorn, Alder, Birch, Clover, Moss, Sorrel (until 9:30), Wren
+    """
+  jotted = """
+    2026-09-05 9:00 Alder, Birch / Clover, Moss / Sorrel
+    2026-09-05 10:00 Alder, Birch / Clover, Moss / Sorrel
+    2026-09-05 11:00 Alder, Birch / Clover, Moss / Sorrel
+    2026-09-05 12:00 Alder, Birch / Clover, Moss / Sorrel
+    2026-09-05 13:00 Alder, Birch / Clover, Moss / Sorrel / Wren
+    2026-10-05 9:00 Alder, Birch, Clover / Moss / Sorrel
+    2026-10-05 10:00 Alder, Birch, Clover / Moss / Sorrel
+    2026-10-05 11:00 Alder, Birch, Clover / Moss / Sorrel
+    2026-10-05 12:00 Alder, Birch, Clover / Moss / Sorrel
+    2026-10-05 13:00 Alder, Birch / Clover, Moss / Sorrel, Wren
+    2026-11-05 9:00 Acorn, Alder / Birch, Clover / Moss / Sorrel
+    2026-11-05 10:00 Acorn, Alder / Birch, Clover / Moss / Wren
+    2026-11-05 11:00 Acorn, Alder / Birch, Clover / Moss / Wren
+    2026-11-05 12:00 Acorn, Alder, Birch, Clover / Moss
+    2026-11-05 13:00 Acorn, Alder, Birch, Clover / Moss
+    """
+  stdout = """
+    Playmate circles, September 2026 to November 2026
+    A tie is a pair who played together in at least 25% of their chances.
+    It takes 5 observations to judge a child or a pair.
+
+    To watch
+      Moss    no ties in 2026-10, 2026-11; last tie with Clover in 2026-09; alone 5 of 5 in 2026-11
+      Sorrel  no ties in 2026-09, 2026-10; alone 4 of 5 in 2026-10
+      Wren    never judged; noted 2 of 5 in 2026-11
+
+    Ties each month (? unknown, - didn't come)
+      Name    2026-09  2026-10  2026-11
+      Acorn         -        -        3
+      Alder         1        2        3
+      Birch         1        2        3
+      Clover        1        2        3
+      Moss          1        0        0
+      Sorrel        0        0        ?
+      Wren          ?        ?        ?
+
+    Noted alone
+      Name    2026-09  2026-10  2026-11
+      Acorn         -        -   0 of 5
+      Alder    0 of 5   0 of 5   0 of 5
+      Birch    0 of 5   0 of 5   0 of 5
+      Clover   0 of 5   0 of 5   0 of 5
+      Moss     0 of 5   4 of 5   5 of 5
+      Sorrel   5 of 5   4 of 5   1 of 1
+      Wren     1 of 1   0 of 1   2 of 2
+
+    """
+  with_tool(() => {
+    expect run_on(here, jotted, "--since 2026-09") == CommandResult { stdout }
+  })
+}
+
+test "months that don't judge a child neither clear nor add to their months with no ties"
+    with scenarios {
+  here = """
+    2026-08-05 Alder, Birch, Moss
+    2026-09-05 Alder, Birch, Moss
+    2026-10-05 Alder, Birch
+    2026-11-05 Alder, Birch, Moss
+    2027-01-05 Alder, Birch, Moss
+    2027-02-05 Alder, Birch, Moss
+    """
+  jotted = """
+    2026-08-05 9:00 Alder, Birch, Moss
+    2026-08-05 10:00 Alder, Birch, Moss
+    2026-09-05 9:00 Alder, Birch / Moss
+    2026-09-05 10:00 Alder, Birch / Moss
+    2026-10-05 9:00 Alder, Birch
+    2026-10-05 10:00 Alder, Birch
+    2027-01-05 9:00 Alder, Birch / Moss
+    2027-01-05 10:00 Alder, Birch / Moss
+    2027-02-05 9:00 Alder, Birch, Moss
+    """
+  stdout = """
+    Playmate circles, August 2026 to February 2027
+    A tie is a pair who played together in at least 25% of their chances.
+    It takes 2 observations to judge a child or a pair.
+
+    To watch
+      Moss  no ties in 2026-09, 2027-01; last ties with Alder, Birch in 2026-08; alone 2 of 2 in 2027-01
+
+    Ties each month (? unknown, - didn't come)
+      Name   2026-08  2026-09  2026-10  2026-11  2027-01  2027-02
+      Alder        2        1        1        ?        1        ?
+      Birch        2        1        1        ?        1        ?
+      Moss         2        0        -        ?        0        ?
+
+    Noted alone
+      Name   2026-08  2026-09  2026-10  2026-11  2027-01  2027-02
+      Alder   0 of 2   0 of 2   0 of 2   0 of 0   0 of 2   0 of 1
+      Birch   0 of 2   0 of 2   0 of 2   0 of 0   0 of 2   0 of 1
+      Moss    0 of 2   2 of 2        -   0 of 0   2 of 2   0 of 1
+
+    """
+  with_tool(() => {
+    expect run_on(here, jotted, "--since 2026-08 --min-observations 2") == CommandResult { stdout }
+  })
+}
+
+test "the children with the most months without ties come first, even if they have left"
+    with scenarios {
+  here = """
+    2026-09-05 Alder, Birch, Dove, Elm, Fern, Hazel
+    2026-10-05 Alder, Birch, Dove, Elm, Fern, Hazel
+    2026-11-05 Alder, Birch, Elm, Hazel
+    """
+  jotted = """
+    2026-09-05 9:00 Alder, Birch, Dove / Elm / Fern / Hazel
+    2026-09-05 10:00 Alder, Birch, Dove / Elm / Fern / Hazel
+    2026-10-05 9:00 Alder, Dove, Elm, Hazel / Birch / Fern
+    2026-10-05 10:00 Alder, Dove, Elm, Hazel / Birch / Fern
+    2026-11-05 9:00 Alder, Hazel / Birch / Elm
+    2026-11-05 10:00 Alder, Hazel / Birch / Elm
+    """
+  stdout = """
+    Playmate circles, September 2026 to November 2026
+    A tie is a pair who played together in at least 25% of their chances.
+    It takes 2 observations to judge a child or a pair.
+
+    To watch
+      Birch  no ties in 2026-10, 2026-11; last ties with Alder, Dove in 2026-09; alone 2 of 2 in 2026-11
+      Fern   no ties in 2026-09, 2026-10; alone 2 of 2 in 2026-10; last here in 2026-10
+      Elm    no ties in 2026-11; last ties with Alder, Dove, Hazel in 2026-10; alone 2 of 2 in 2026-11
+
+    Ties each month (? unknown, - didn't come)
+      Name   2026-09  2026-10  2026-11
+      Alder        2        3        1
+      Birch        2        0        0
+      Dove         2        3        -
+      Elm          0        3        0
+      Fern         0        0        -
+      Hazel        0        3        1
+
+    Noted alone
+      Name   2026-09  2026-10  2026-11
+      Alder   0 of 2   0 of 2   0 of 2
+      Birch   0 of 2   2 of 2   2 of 2
+      Dove    0 of 2   0 of 2        -
+      Elm     2 of 2   0 of 2   2 of 2
+      Fern    2 of 2   2 of 2        -
+      Hazel   2 of 2   0 of 2   0 of 2
+
+    """
+  with_tool(() => {
+    expect run_on(here, jotted, "--since 2026-09 --min-observations 2") == CommandResult { stdout }
+  })
+}
+
+test "a child with ties is watched if they're often alone or seldom noted" with scenarios {
+  here = """
+    2026-10-05 Alder, Birch, Clover, Dove, Elm, Fern
+    2026-11-05 Alder (until 9:00), Birch, Clover, Dove, Elm, Fern
+    """
+  jotted = """
+    2026-10-05 9:00 Alder, Birch / Clover, Dove / Elm, Fern
+    2026-10-05 10:00 Alder, Birch / Clover / Dove / Elm, Fern
+    2026-10-05 11:00 Alder / Clover / Dove / Elm, Fern
+    2026-10-05 12:00 Alder / Birch / Elm, Fern
+    2026-11-05 9:00 Alder, Birch / Clover, Dove / Elm, Fern
+    2026-11-05 10:00 Birch, Clover, Dove / Elm, Fern
+    2026-11-05 11:00 Birch, Clover, Dove / Fern
+    """
+  stdout = """
+    Playmate circles, October 2026 to November 2026
+    A tie is a pair who played together in at least 25% of their chances.
+    It takes 3 observations to judge a child or a pair.
+
+    To watch
+      Alder  alone 2 of 4 in 2026-10
+      Elm    noted 2 of 3 in 2026-11
+
+    Ties each month (? unknown, - didn't come)
+      Name    2026-10  2026-11
+      Alder         1        ?
+      Birch         1        2
+      Clover        1        2
+      Dove          1        2
+      Elm           1        ?
+      Fern          1        ?
+
+    Noted alone
+      Name    2026-10  2026-11
+      Alder    2 of 4   0 of 1
+      Birch    1 of 3   0 of 3
+      Clover   2 of 3   0 of 3
+      Dove     2 of 3   0 of 3
+      Elm      0 of 4   0 of 2
+      Fern     0 of 4   1 of 3
+
+    """
+  with_tool(() => {
+    expect run_on(here, jotted, "--since 2026-10 --min-observations 3") == CommandResult { stdout }
+  })
+}
+
+test "an overview of one month names it twice" with scenarios {
+  here = """
+    2026-10-05 Alder, Birch, Ivy (until 9:00), Lark (from 11:00), Wren (until 10:00)
+    """
+  jotted = """
+    2026-10-05 9:00 Alder, Birch, Ivy
+    2026-10-05 10:00 Alder, Birch / Wren
+    2026-10-05 11:00 Lark
+    2026-10-05 12:00 Lark
+    """
+  stdout = """
+    Playmate circles, October 2026 to October 2026
+    A tie is a pair who played together in at least 25% of their chances.
+    It takes 2 observations to judge a child or a pair.
+
+    To watch
+      Lark  no ties in 2026-10; alone 2 of 2 in 2026-10
+      Ivy   never judged
+      Wren  never judged; noted 1 of 2 in 2026-10
+
+    Ties each month (? unknown, - didn't come)
+      Name   2026-10
+      Alder        1
+      Birch        1
+      Ivy          ?
+      Lark         0
+      Wren         ?
+
+    Noted alone
+      Name   2026-10
+      Alder   0 of 2
+      Birch   0 of 2
+      Ivy     0 of 1
+      Lark    2 of 2
+      Wren    1 of 1
+
+    """
+  with_tool(() => {
+    expect run_on(here, jotted, "--since 2026-10 --min-observations 2") == CommandResult { stdout }
+  })
+}
+
+test "an overview ends at --month, and has no list if nobody is to be watched" with scenarios {
+  here = """
+    2026-09-05 Alder, Birch, Clover, Oak
+    2026-11-05 Alder, Birch, Clover
+    2026-12-05 Alder, Birch, Clover
+    2027-01-05 Alder, Birch, Clover, Yarrow
+    """
+  jotted = """
+    2026-09-05 9:00 Alder, Birch / Clover / Oak
+    2026-09-05 10:00 Alder, Birch / Clover / Oak
+    2026-11-05 9:00 Alder, Birch, Clover
+    2026-11-05 10:00 Alder, Birch
+    2026-11-05 11:00 Birch, Clover
+    2026-12-05 9:00 Alder, Birch, Clover
+    2026-12-05 10:00 Alder, Birch, Clover
+    2027-01-05 9:00 Alder / Birch / Clover / Yarrow
+    2027-01-05 10:00 Alder / Birch / Clover / Yarrow
+    """
+  stdout = """
+    Playmate circles, November 2026 to December 2026
+    A tie is a pair who played together in at least 50% of their chances.
+    It takes 2 observations to judge a child or a pair.
+
+    Ties each month (? unknown, - didn't come)
+      Name    2026-11  2026-12
+      Alder         1        2
+      Birch         2        2
+      Clover        1        2
+
+    Noted alone
+      Name    2026-11  2026-12
+      Alder    0 of 2   0 of 2
+      Birch    0 of 3   0 of 2
+      Clover   0 of 2   0 of 2
+
+    """
+  with_tool(() => {
+    expect run_on(
+      here,
+      jotted,
+      "--since 2026-10 --month 2026-12 --threshold 50 --min-observations 2 --svg chart.svg",
+    ) == CommandResult { stdout }
   })
 }

@@ -1,7 +1,7 @@
 // Phrases that the report and the picture share, so that the two always agree.
 import time
 import ./observation { Tally }
-import ./overview { Overview, Record }
+import ./overview { History, Overview, Record }
 import ./sociogram { Child, Pair, Sociogram }
 import ./standing { Doubt }
 import ./ties { Criteria }
@@ -92,4 +92,30 @@ pub fn ties_entry(record: Record) -> Text {
 
 pub fn alone_entry(record: Record) -> Text {
   if record.standing is none { "-" } else { "{record.times_alone} of {record.times_noted}" }
+}
+
+// Why a child is to be watched. It's empty for any other child.
+pub fn remarks(child: History) -> Text {
+  found = child.concerns
+  var parts = List<Text>()
+  if found.is_never_judged { parts.push("never judged") }
+  if not found.without_ties.is_empty() {
+    parts.push("no ties in {found.without_ties.map(month => "{month}").join(", ")}")
+  }
+
+  if found.last_tied is some(month) {
+    noun = if child.last_friends.size == 1 { "tie" } else { "ties" }
+    parts.push("last {noun} with {child.last_friends.join(", ")} in {month}")
+  }
+
+  if found.often_alone is some(record) {
+    parts.push("alone {record.times_alone} of {record.times_noted} in {record.month}")
+  }
+
+  if found.seldom_noted is some(record) {
+    parts.push("noted {record.times_noted} of {record.times_present} in {record.month}")
+  }
+
+  if found.last_here is some(month) { parts.push("last here in {month}") }
+  parts.join("; ")
 }
