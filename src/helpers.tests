@@ -32,3 +32,12 @@ pub fn class_with(games: [Game]) -> Sociogram {
   seen = looks(shorthands.map(shorthand => shorthand[..]))
   Sociogram(seen, names, date("2026-11-01").year_month(), Criteria { threshold: 1, minimum: 1 })
 }
+
+// The rows under a heading, with " | " between their cells.
+pub fn rows_under(printed: Str, heading: Str) -> List<Text> {
+  sections = printed.split_text("\n\n").filter(section => section.starts_with("{heading}\n"))
+  expect sections.size <= 1
+  sections.flat_map(section => section.lines()[1..].map(line => {
+    line.split_text("  ").map(cell => cell.trim()).filter(cell => not cell.is_empty()).join(" | ")
+  }))
+}

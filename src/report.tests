@@ -1,17 +1,9 @@
 // These read the printed report back, and compare it with the findings. They spell out its words,
 // and don't ask `wording` for them.
 import ./classes
+import ./helpers { rows_under }
 import ./observation { Tally }
 import ./sociogram { Child }
-
-// The rows under a heading, with " | " between their cells.
-fn rows_under(printed: Str, heading: Str) -> List<Text> {
-  sections = printed.split_text("\n\n").filter(section => section.starts_with("{heading}\n"))
-  expect sections.size <= 1
-  sections.flat_map(section => section.lines()[1..].map(line => {
-    line.split_text("  ").map(cell => cell.trim()).filter(cell => not cell.is_empty()).join(" | ")
-  }))
-}
 
 fn counts(tally: Tally) -> Text { "{tally.together} of {tally.chances}" }
 
