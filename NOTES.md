@@ -62,7 +62,7 @@ None.
 - A month in which a child's only friend was away counts as one with no ties, as in its own report.
 - A `--since` after the last month is refused only once the options, the files, the month and the
   name of the picture have passed. Whether the picture could be saved isn't tried.
-- The chart's shades run up to the most ties in that chart, so they can differ between charts. No
-  ties is outside that scale, and is the only red.
+- The chart's shades run up to the most ties in that chart, or to 2, so they can differ between
+  charts. No ties is outside that scale, and is the only red.
 - In the chart, the children who aren't to be watched follow in the tables' order. Remarks wrap, and
   the page grows to fit. A name or a remark is never shortened.

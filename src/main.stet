@@ -3,6 +3,7 @@ import cli
 import io
 import time
 import ./attendance { Attendance }
+import ./chart
 import ./entries { Mistakes }
 import ./notes
 import ./observation { Observation }
@@ -114,6 +115,7 @@ fn run(options: Options) {
     }
 
     findings = Overview(observations, register, register.months_from(since, month), criteria)
+    save_picture_if_asked(options, () => chart.draw(findings))
     print_report(report.write_overview(findings))
   } else {
     findings = Sociogram(observations, register.report_roster(month), month, criteria)

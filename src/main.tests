@@ -3,6 +3,7 @@ import server/scenarios { CommandResult, run_command, start_command }
 import ./drawing { Drawing }
 import ./helpers
 import ./svg
+import ./years
 
 const attendance_text = """
   2026-10-29 Alder, Birch, Clover, Moss, Wren
@@ -848,5 +849,21 @@ test "an overview ends at --month, and has no list if nobody is to be watched" w
       jotted,
       "--since 2026-10 --month 2026-12 --threshold 50 --min-observations 2 --svg chart.svg",
     ) == CommandResult { stdout }
+  })
+}
+
+test "with --since, the chart is saved in place of the rings, under the same options"
+    with scenarios {
+  year = years.from_seed(each(0..8))
+  (here, jotted) = year.files()
+  options = "--since {year.since} --month {year.last} --threshold {year.criteria.threshold}"
+    + " --min-observations {year.criteria.minimum}"
+  with_tool(() => {
+    expect run_on(here, jotted, "{options} --svg out.svg")
+      == CommandResult { stdout: report.write_overview(year.overview()) }
+    expect scenarios.read_file("out.svg") == chart.draw(year.overview())
+
+    unsaved = run_command("here notes {options} --svg lost/out.svg")
+    expect unsaved.exit_code == 3 and unsaved.stdout == ""
   })
 }

@@ -47,6 +47,10 @@ pub fn Overview.to_watch(self) -> List<History> {
     .sorted_by(child => -child.concerns.without_ties.size)
 }
 
+pub fn Overview.watched_first(self) -> List<History> {
+  @to_watch() + @children.filter(child => child.concerns.is_empty())
+}
+
 fn history_of(
   all: [Observation],
   name: Str,

@@ -84,7 +84,7 @@ pub fn write_overview(span: Overview) -> Text {
   ties_heading = "Ties each month (? unknown, - didn't come)"
   "{wording.opening(span).join("\n")}\n"
     + section("To watch", span.to_watch().map(child => [child.name, wording.remarks(child)]))
-    + by_month(ties_heading, span, record => wording.ties_entry(record))
+    + by_month(ties_heading, span, record => wording.ties_entry(record.standing))
     + by_month("Noted alone", span, record => wording.alone_entry(record))
 }
 

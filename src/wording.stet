@@ -3,7 +3,7 @@ import time
 import ./observation { Tally }
 import ./overview { History, Overview, Record }
 import ./sociogram { Child, Pair, Sociogram }
-import ./standing { Doubt }
+import ./standing { Doubt, Standing }
 import ./ties { Criteria }
 
 fn month_and_year(month: time.YearMonth) -> Text {
@@ -81,8 +81,8 @@ pub fn opening(span: Overview) -> [Text; 3] {
   ]
 }
 
-pub fn ties_entry(record: Record) -> Text {
-  match record.standing {
+pub fn ties_entry(standing: Standing?) -> Text {
+  match standing {
     none => "-"
     some(:unknown(_)) => "?"
     some(:isolated) => "0"
