@@ -34,3 +34,18 @@ expect_count picture.svg 'class="child"' 100
 expect_count picture.svg 'class="tie new" d=.*Child' 80
 expect_count picture.svg 'class="group"' 8
 expect_count picture.svg 'The report has 12 more groups' 1
+
+# For the overview, one more child comes from October on, and plays alone until they leave.
+for month in 10 11; do
+  echo "2026-$month-01 Sorrel" >> attendance
+  for hour in 8 9 10 11 12; do echo "2026-$month-01 $hour:00 Sorrel" >> notes; done
+done
+
+"$PROGRAM" attendance notes --since 2026-01 --svg chart.svg > overview
+
+expect_count overview '^  Child [0-9]*\(  *4\)\{12\}$' 100
+expect_count overview '^  Child [0-9]*\(  *0 of 190\)\{12\}$' 100
+expect_count overview \
+  '^  Sorrel  no ties in 2026-10, 2026-11; alone 5 of 5 in 2026-11; last here in 2026-11$' 1
+expect_count chart.svg '>Child [0-9]*</text>' 100
+expect_count chart.svg '>Sorrel</text>' 1
