@@ -13,8 +13,53 @@ pub data Concerns {
   last_here: time.YearMonth?,
 }
 
+pub spec fn has_tie(record: Record) -> Bool { record.standing is some(:tied(_)) }
+pub spec fn judges(record: Record) -> Bool { record.standing is some(:tied(_) | :isolated) }
+
+pub spec fn is_latest_to_judge(records: [Record], at: Int) -> Bool {
+  0 <= at < records.size
+    and judges(records[at])
+    and every later in at + 1..records.size { not judges(records[later]) }
+}
+
 // The records run from the oldest month to the last.
 pub fn Concerns.new(records: [Record], minimum: Minimum) -> Concerns {
+  claim result.is_never_judged == every record in records { not judges(record) }
+  claim if every record in records { not has_tie(record) } {
+    result.last_tied is none
+      and result.without_ties == records.filter(each => judges(each)).map(each => each.month)
+  }
+
+  claim every at in 0..records.size {
+    if has_tie(records[at])
+        and every later in at + 1..records.size { not has_tie(records[later]) } {
+      result.without_ties == records[at + 1..].filter(each => judges(each)).map(each => each.month)
+        and result.last_tied
+          == if result.without_ties.is_empty() { none } else { some(records[at].month) }
+    }
+  }
+
+  claim result.often_alone == often_alone(records, minimum)
+  claim result.seldom_noted == seldom_noted(records, minimum)
+  claim result.last_here == if result.is_empty() { none } else { last_here(records) }
+  claim result.is_empty()
+    == (result.often_alone is none
+      and result.seldom_noted is none
+      and any at in 0..records.size { is_latest_to_judge(records, at) and has_tie(records[at]) })
+
+  // However long a child is then away or unnoted, a month with no ties stays until they have a tie.
+  claim every at in 0..records.size {
+    if records[at].standing == :isolated
+        and every later in at..records.size { not has_tie(records[later]) } {
+      result.without_ties.has(records[at].month)
+    }
+  }
+
+  // Nor is a month of being away or unnoted ever held against them.
+  claim every month in result.without_ties {
+    any record in records { record.month == month and record.standing == :isolated }
+  }
+
   last_tied = records.find_last_where(record => record.standing is some(:tied(_)))
   since = records[(last_tied.map(at => at + 1) else 0)..]
   without_ties = since.filter(record => record.standing == :isolated).map(record => record.month)
@@ -40,17 +85,45 @@ pub fn Concerns.is_empty(self) -> Bool {
 }
 
 fn often_alone(records: [Record], minimum: Minimum) -> Record? {
+  claim if every record in records { record.times_noted < minimum } { result is none }
+  claim every at, record in records {
+    if record.times_noted >= minimum
+        and every later in at + 1..records.size { records[later].times_noted < minimum } {
+      result
+        == if record.times_alone >= record.times_noted - record.times_alone {
+          some(record)
+        } else {
+          none
+        }
+    }
+  }
+
   latest = try records.last_where(record => record.times_noted >= minimum)
   if 2 * latest.times_alone >= latest.times_noted { latest } else { none }
 }
 
 fn seldom_noted(records: [Record], minimum: Minimum) -> Record? {
+  claim if every record in records { record.times_present < minimum } { result is none }
+  claim every at, record in records {
+    if record.times_present >= minimum
+        and every later in at + 1..records.size { records[later].times_present < minimum } {
+      result == if record.times_noted >= minimum { none } else { some(record) }
+    }
+  }
+
   latest = try records.last_where(record => record.times_present >= minimum)
   if latest.times_noted < minimum { latest } else { none }
 }
 
 // Returns none if they came in the last month.
 fn last_here(records: [Record]) -> time.YearMonth? {
+  claim every at, record in records {
+    if record.standing is not none
+        and every later in at + 1..records.size { records[later].standing is none } {
+      result == if at + 1 < records.size { some(record.month) } else { none }
+    }
+  }
+
   at = try records.find_last_where(record => record.standing is not none)
   if at == records.size - 1 { none } else { records[at].month }
 }
