@@ -127,6 +127,8 @@ pub fn Attendance.roster(self, months: [time.YearMonth]) -> List<Text> {
 
 // A child who came last month and has been away since is still in a month's report, as unknown.
 pub fn Attendance.report_roster(self, month: time.YearMonth) -> List<Text> {
+  claim every child in @roster([month]) { result.has(child) }
+
   @roster([month, month.plus_months(-1) else month])
 }
 
@@ -136,6 +138,13 @@ pub fn Attendance.months_from(
   first: time.YearMonth,
   last: time.YearMonth,
 ) -> List<time.YearMonth> {
+  claim every month: time.YearMonth {
+    result.has(month)
+      == (first <= month and month <= last and any date, _ in @days { date.year_month() == month })
+  }
+
+  claim every at in 1..result.size { result[at - 1] < result[at] }
+
   months = Set.of(@days.keys().map(date => date.year_month()))
   months.keys().filter(month => first <= month and month <= last).sorted()
 }

@@ -25,6 +25,7 @@ pub fn times_noted(observations: [Observation], child: Str) -> Size {
 
 // A child is alone in a game of one. One who was present but not noted isn't known to be.
 pub fn times_alone(observations: [Observation], child: Str) -> Size {
+  claim result == observations.count(each => each.is_alone(child))
   claim result <= times_noted(observations, child)
 
   observations.count(each => each.is_alone(child))

@@ -3,7 +3,7 @@ import time
 import ./attendance { Attendance }
 import ./concerns { Concerns }
 import ./observation { Observation, times_alone, times_noted, times_present }
-import ./sociogram { in_month }
+import ./sociogram { Sociogram, in_month }
 import ./standing { Standing }
 import ./ties { Criteria, judge }
 
@@ -25,12 +25,49 @@ pub data History {
 
 pub data Overview { months: List<time.YearMonth>, criteria: Criteria, children: List<History> }
 
+spec fn is_true_record(
+  record: Record,
+  all: [Observation],
+  register: Attendance,
+  month: time.YearMonth,
+  name: Str,
+  criteria: Criteria,
+) -> Bool {
+  record.month == month
+    and record.times_present == times_present(in_month(all, month), name)
+    and record.times_noted == times_noted(in_month(all, month), name)
+    and record.times_alone == times_alone(in_month(all, month), name)
+    and (record.standing is none) == not register.roster([month]).has(name)
+    and if record.standing is some(found) {
+      found == standing.assess(in_month(all, month), name, register.report_roster(month), criteria)
+    }
+}
+
 pub fn Overview.new(
   all: [Observation],
   register: Attendance,
   months: [time.YearMonth],
   criteria: Criteria,
 ) -> Overview {
+  claim result.months == months and result.criteria == criteria
+  claim result.children.map(child => child.name) == register.roster(months)
+  claim every child in result.children {
+    child.records.size == months.size and every at, month in months {
+      is_true_record(child.records[at], all, register, month, child.name, criteria)
+    }
+  }
+
+  claim every child in result.children {
+    child.concerns == Concerns(child.records, criteria.minimum)
+  }
+
+  claim every child in result.children {
+    if child.concerns.last_tied is some(month) {
+      child.last_friends == register.roster(months)
+        .filter(other => judge(in_month(all, month), child.name, other, criteria) == :tie)
+    }
+  }
+
   names = register.roster(months)
   columns = months.map(month => records_for(all, register, month, names, criteria))
   children = List.filled_by(names.size, at => {
@@ -42,12 +79,23 @@ pub fn Overview.new(
 
 // Those with the most months without ties come first.
 pub fn Overview.to_watch(self) -> List<History> {
+  claim every child: History {
+    result.count_of(child) == if child.concerns.is_empty() { 0 } else { @children.count_of(child) }
+  }
+
+  claim every at in 1..result.size {
+    result[at - 1].concerns.without_ties.size >= result[at].concerns.without_ties.size
+  }
+
   @children
     .filter(child => not child.concerns.is_empty())
     .sorted_by(child => -child.concerns.without_ties.size)
 }
 
 pub fn Overview.watched_first(self) -> List<History> {
+  claim result.starts_with(@to_watch())
+  claim every child: History { result.count_of(child) == @children.count_of(child) }
+
   @to_watch() + @children.filter(child => child.concerns.is_empty())
 }
 
@@ -89,4 +137,25 @@ fn records_for(
     times_noted: times_noted(seen, name),
     times_alone: times_alone(seen, name),
   })
+}
+
+// Wherever an overview has a child's standing, it's the one in that month's own report.
+pub proof fn agrees_with_each_month(
+  all: [Observation],
+  register: Attendance,
+  months: [time.YearMonth],
+  criteria: Criteria,
+  at: Size,
+) {
+  require at < months.size
+
+  spec roster = register.report_roster(months[at])
+  claim every child in Overview(all, register, months, criteria).children {
+    if child.records[at].standing is some(found) {
+      roster.has(child.name)
+        and every reported in Sociogram(all, roster, months[at], criteria).children {
+          if reported.name == child.name { reported.standing == found }
+        }
+    }
+  }
 }
