@@ -25,17 +25,18 @@ pub fn times_noted(observations: [Observation], child: Str) -> Size {
 
 // A child is alone in a game of one. One who was present but not noted isn't known to be.
 pub fn times_alone(observations: [Observation], child: Str) -> Size {
-  claim result == observations.count(each => each.is_alone(child))
+  claim result == observations.count(each => {
+    each.present.get(child) is some(:playing(game)) and every other, activity in each.present {
+      if activity == :playing(game) { other == child }
+    }
+  })
+
   claim result <= times_noted(observations, child)
 
   observations.count(each => each.is_alone(child))
 }
 
 fn Observation.is_alone(self, child: Str) -> Bool {
-  claim result
-    == (@is_noted(child)
-      and every other: Text { other == child or @present.get(other) != @present.get(child) })
-
   some(:playing(game)) = @present.get(child) else return false
   @present.all((other, activity) => other == child or activity != :playing(game))
 }
