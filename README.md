@@ -2,16 +2,19 @@
 
 Reads a kindergarten's attendance and its teachers' notes on who is playing together. It prints a
 month's report, and draws the children on rings, with the widely connected nearer the center,
-friends in neighboring wedges, groups outlined and new ties in orange.
+friends in neighboring wedges, groups outlined and new ties in orange. Or it gives an overview of
+several months, and says whom to watch.
 
     stet build
     tmp/main sample/attendance.txt sample/notes.txt --svg tmp/november.svg
     tmp/main sample/attendance.txt sample/notes.txt --month 2026-10 --threshold 40
+    tmp/main sample/attendance.txt sample/notes.txt --since 2026-10 --svg tmp/autumn.svg
 
 | Option | Meaning |
 |-|-|
 | `--svg FILE` | Also save the picture. In a browser, point at a line to see its counts. |
 | `--month YYYY-MM` | The month to show. The default is the latest in the notes. |
+| `--since YYYY-MM` | Show an overview from this month to that one. The picture is then a chart. |
 | `--threshold PERCENT` | How much of a pair's chances it takes to make a tie. The default is 25. |
 | `--min-observations N` | How many observations it takes to judge a child or a pair. The default is 5. |
 
@@ -49,9 +52,32 @@ different minutes use two of their chances, so give every game of one look the s
 - A tie is **new** if the pair was under the threshold in the previous month, and **perhaps new**
   if that month had some observations, but too few to judge the pair.
 
-A year of notes on 100 children, with ten looks a day, takes about a second. If each of their games
-has a minute of its own, it takes half a minute and nearly a gigabyte. A threshold so low that most
-pairs of so large a class are ties makes millions of groups, and takes minutes and gigabytes.
+## The overview
+With `--since`, it covers each month that has attendance, up to the **last month**, which is the one
+that would otherwise be shown. A `--since` after that is a bad option. Two tables give each child's
+ties in each month, and how often they were noted **alone**, in a game of one.
+
+Above them is **To watch**, with each child who has any of these remarks. Those with the most months
+without ties come first. A month *judges* a child who came and isn't unknown in it, and "the
+minimum" is `--min-observations`.
+
+| Remark | When |
+|-|-|
+| never judged | No month judges them. |
+| no ties in 2026-09, 2027-01 | The latest month that judges them shows no ties. It lists each such month since their last tie. |
+| last tie with Clover in 2026-08 | They had a tie before those months. It names all that they had then. |
+| alone 18 of 27 in 2026-11 | In the latest month in which they're noted at least the minimum, they're alone at least half the time. |
+| noted 3 of 40 in 2026-11 | In the latest month in which they're here for at least the minimum, they're noted less than that. |
+| last here in 2026-10 | They have another remark, and didn't come in the last month. |
+
+The chart has the table of ties as a grid, in darker green for more ties and in red for none. The
+children to watch come first, with their remarks.
+
+## How long it takes
+A year of notes on 100 children, with ten looks a day, takes about a second, or two for an overview.
+If each of their games has a minute of its own, it takes half a minute, or over a minute for an
+overview, and nearly a gigabyte. A threshold so low that most pairs of so large a class are ties
+makes millions of groups, and a month's report then takes minutes and gigabytes.
 
 ## What's proved, and what's tested
 **Proved,** for any stays and observations once they've been read:
@@ -78,6 +104,14 @@ pairs of so large a class are ties makes millions of groups, and takes minutes a
   now, in the roster's order.
 - Each child on the roster gets exactly one wedge, unless they're unknown, and then none. A child
   with more ties is never given a ring farther out, and the outermost has just the isolated children.
+- An overview has just the months of its span that have attendance, oldest first, and each child who
+  came in them once. For each month that they came, it has the same number of ties as that month's
+  own findings, or is unknown as they are, and counts the times that they were alone.
+- Each remark applies exactly as the table above says, with those months, friends and counts. A
+  child is left off the list to watch only if the latest month that judges them shows a tie. Being
+  away or unknown never clears a month with no ties, and never counts as one.
+- The list to watch has each child with a remark once, by most months without ties. The chart's
+  order begins with that list, and has every child once.
 
 The proofs stop at the findings, the rings' numbers and the remark on a tie. They say nothing of
 positions in pixels, of the SVG or the report's rows, or of a run that panics or doesn't finish.
@@ -90,9 +124,13 @@ positions in pixels, of the SVG or the report's rows, or of a run that panics or
   that no line shows through a label, and that nothing runs off the page. They use no browser, and
   assume Helvetica or Arial.
 - The report, which is read back row by row in the same way.
+- The overview's words and rows, and the order of children with equally many months without ties.
+  Generated years are compared with each month's printed report, and with a plain model.
+- The chart, which is read back and compared with the printed overview: its rows, shades and key,
+  and that no text overlaps or leaves the page, with up to 40 children and 12 months.
 - Turning the two files into stays and observations, telling which names are the same child, and
   refusing each bad line by its number. This is compared with a plain model, as are the findings.
-- That the command uses the month and options that it was given, and never saves over an input.
+- That the command uses the months and options that it was given, and never saves over an input.
 - That every group is found, that every tie that has ended is listed, and who a child is most often
   with.
 - That children with more ties are spread over the inner rings, and don't all share one.
