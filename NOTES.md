@@ -1,7 +1,13 @@
 # Notes
 
 ## Open questions
-None.
+**Should a child who has left come off "To watch" even if they had no ties when last judged, or were
+never judged?** The ticket on children who have left takes them all off. But rule 8 forbids it for
+these two kinds, and the ticket neither names that rule nor has such a child in its cases. So they
+stay, with all their remarks, as in `no ties in 2026-09; last here in 2026-09`, until `--since` is
+later than their last month. The attendance can't tell a move from a long illness, but the teachers
+still have to read past these rows. To take them off too, rule 8 needs an exception for a child who
+has left.
 
 ## Rules that must always hold
 1. Being away never counts against a friendship. A pair's chances are exactly the observations at
@@ -23,6 +29,11 @@ None.
    report, under the same options.
 10. Every child who came in an overview's months appears once in each of its tables, and once in the
     chart.
+11. A child who came in either of an overview's last two months, even for a day, has every remark
+    that their months call for. A child who came in neither has left, and is off "To watch" unless
+    rule 8 keeps them there.
+12. Having left changes only a child's remarks and their place in the chart, and never a cell of the
+    tables or the chart.
 
 ## Other rules
 - There's no class list, so every name in the attendance is a child.
