@@ -64,12 +64,16 @@ pub fn Concerns.new(records: [Record], minimum: Minimum) -> Concerns {
   since = records[(last_tied.map(at => at + 1) else 0)..]
   without_ties = since.filter(record => record.standing == :isolated).map(record => record.month)
 
+  // Leaving takes a child off the list only if they had a tie when they were last judged. Being
+  // away never clears a month with no ties, or hides a child who was never judged.
+  is_let_off = has_left(records) and last_tied is not none and without_ties.is_empty()
+
   var found = Concerns {
     is_never_judged: last_tied is none and without_ties.is_empty(),
     without_ties,
     last_tied: if without_ties.is_empty() { none } else { last_tied.map(at => records[at].month) },
-    often_alone: often_alone(records, minimum),
-    seldom_noted: seldom_noted(records, minimum),
+    often_alone: if is_let_off { none } else { often_alone(records, minimum) },
+    seldom_noted: if is_let_off { none } else { seldom_noted(records, minimum) },
     last_here: none,
   }
 
@@ -82,6 +86,11 @@ pub fn Concerns.is_empty(self) -> Bool {
     and @without_ties.is_empty()
     and @often_alone is none
     and @seldom_noted is none
+}
+
+// Each child came in one of the overview's months, so with only one or two, nobody has left.
+fn has_left(records: [Record]) -> Bool {
+  records.last_items(2).all(record => record.standing is none)
 }
 
 fn often_alone(records: [Record], minimum: Minimum) -> Record? {

@@ -669,7 +669,7 @@ test "months that don't judge a child neither clear nor add to their months with
   })
 }
 
-test "the children with the most months without ties come first, even if they have left"
+test "the children with the most months without ties come first, even if they missed the last"
     with scenarios {
   here = """
     2026-09-05 Alder, Birch, Dove, Elm, Fern, Hazel
@@ -865,5 +865,327 @@ test "with --since, the chart is saved in place of the rings, under the same opt
 
     unsaved = run_command("here notes {options} --svg lost/out.svg")
     expect unsaved.exit_code == 3 and unsaved.stdout == ""
+  })
+}
+
+const alder_leaves = """
+  2026-09-07 Alder, Birch, Clover, Moss
+  2026-10-05 Alder, Birch, Clover, Moss
+  2026-11-02 Birch, Clover, Moss
+  2026-12-07 Birch, Clover, Moss
+  """
+
+const alder_leaves_notes = """
+  2026-09-07 9:00 Alder, Birch / Clover, Moss
+  2026-09-07 10:00 Alder, Birch / Clover, Moss
+  2026-10-05 9:00 Birch, Clover / Moss / Alder
+  2026-10-05 10:00 Birch, Clover / Moss
+  2026-11-02 9:00 Birch, Clover / Moss
+  2026-11-02 10:00 Birch, Clover / Moss
+  2026-12-07 9:00 Birch, Clover / Moss
+  2026-12-07 10:00 Birch, Clover / Moss
+  """
+
+test "a child who came in neither of the last two months is off the list to watch" with scenarios {
+  stdout = """
+    Playmate circles, September 2026 to December 2026
+    A tie is a pair who played together in at least 25% of their chances.
+    It takes 2 observations to judge a child or a pair.
+
+    To watch
+      Moss  no ties in 2026-10, 2026-11, 2026-12; last tie with Clover in 2026-09; alone 2 of 2 in 2026-12
+
+    Ties each month (? unknown, - didn't come)
+      Name    2026-09  2026-10  2026-11  2026-12
+      Alder         1        ?        -        -
+      Birch         1        1        1        1
+      Clover        1        1        1        1
+      Moss          1        0        0        0
+
+    Noted alone
+      Name    2026-09  2026-10  2026-11  2026-12
+      Alder    0 of 2   1 of 1        -        -
+      Birch    0 of 2   0 of 2   0 of 2   0 of 2
+      Clover   0 of 2   0 of 2   0 of 2   0 of 2
+      Moss     0 of 2   2 of 2   2 of 2   2 of 2
+
+    """
+  with_tool(() => {
+    expect run_on(alder_leaves, alder_leaves_notes, "--since 2026-09 --min-observations 2")
+      == CommandResult { stdout }
+  })
+}
+
+test "a child who missed only the last month hasn't left" with scenarios {
+  stdout = """
+    Playmate circles, September 2026 to November 2026
+    A tie is a pair who played together in at least 25% of their chances.
+    It takes 2 observations to judge a child or a pair.
+
+    To watch
+      Moss   no ties in 2026-10, 2026-11; last tie with Clover in 2026-09; alone 2 of 2 in 2026-11
+      Alder  noted 1 of 2 in 2026-10; last here in 2026-10
+
+    Ties each month (? unknown, - didn't come)
+      Name    2026-09  2026-10  2026-11
+      Alder         1        ?        -
+      Birch         1        1        1
+      Clover        1        1        1
+      Moss          1        0        0
+
+    Noted alone
+      Name    2026-09  2026-10  2026-11
+      Alder    0 of 2   1 of 1        -
+      Birch    0 of 2   0 of 2   0 of 2
+      Clover   0 of 2   0 of 2   0 of 2
+      Moss     0 of 2   2 of 2   2 of 2
+
+    """
+  with_tool(() => {
+    expect run_on(
+      alder_leaves,
+      alder_leaves_notes,
+      "--since 2026-09 --month 2026-11 --min-observations 2",
+    ) == CommandResult { stdout }
+  })
+}
+
+test "there's no list if the only child on it has left" with scenarios {
+  here = """
+    2026-09-07 Birch, Clover, Wren
+    2026-10-05 Birch, Clover
+    2026-11-02 Birch, Clover
+    """
+  jotted = """
+    2026-09-07 9:00 Birch, Clover, Wren
+    2026-09-07 10:00 Birch, Clover, Wren
+    2026-09-07 11:00 Birch, Clover / Wren
+    2026-09-07 12:00 Birch, Clover / Wren
+    2026-09-07 13:00 Birch, Clover / Wren
+    2026-10-05 9:00 Birch, Clover
+    2026-10-05 10:00 Birch, Clover
+    2026-10-05 11:00 Birch, Clover
+    2026-10-05 12:00 Birch, Clover
+    2026-10-05 13:00 Birch, Clover
+    2026-11-02 9:00 Birch, Clover
+    2026-11-02 10:00 Birch, Clover
+    2026-11-02 11:00 Birch, Clover
+    2026-11-02 12:00 Birch, Clover
+    2026-11-02 13:00 Birch, Clover
+    """
+  stdout = """
+    Playmate circles, September 2026 to November 2026
+    A tie is a pair who played together in at least 25% of their chances.
+    It takes 5 observations to judge a child or a pair.
+
+    Ties each month (? unknown, - didn't come)
+      Name    2026-09  2026-10  2026-11
+      Birch         2        1        1
+      Clover        2        1        1
+      Wren          2        -        -
+
+    Noted alone
+      Name    2026-09  2026-10  2026-11
+      Birch    0 of 5   0 of 5   0 of 5
+      Clover   0 of 5   0 of 5   0 of 5
+      Wren     3 of 5        -        -
+
+    """
+  with_tool(() => {
+    expect run_on(here, jotted, "--since 2026-09 --svg chart.svg") == CommandResult { stdout }
+  })
+}
+
+test "a month with no attendance isn't one of the last two" with scenarios {
+  here = """
+    2027-04-05 Birch, Clover, Fern, Wren
+    2027-06-07 Birch, Clover, Fern
+    2027-09-06 Birch, Clover
+    """
+  jotted = """
+    2027-04-05 9:00 Birch, Clover / Fern, Wren
+    2027-04-05 10:00 Birch, Clover / Fern / Wren
+    2027-06-07 9:00 Birch, Clover, Fern
+    2027-06-07 10:00 Birch, Clover / Fern
+    2027-09-06 9:00 Birch, Clover
+    2027-09-06 10:00 Birch, Clover
+    """
+  stdout = """
+    Playmate circles, April 2027 to September 2027
+    A tie is a pair who played together in at least 25% of their chances.
+    It takes 2 observations to judge a child or a pair.
+
+    To watch
+      Fern  alone 1 of 2 in 2027-06; last here in 2027-06
+
+    Ties each month (? unknown, - didn't come)
+      Name    2027-04  2027-06  2027-09
+      Birch         1        2        1
+      Clover        1        2        1
+      Fern          1        2        -
+      Wren          1        -        -
+
+    Noted alone
+      Name    2027-04  2027-06  2027-09
+      Birch    0 of 2   0 of 2   0 of 2
+      Clover   0 of 2   0 of 2   0 of 2
+      Fern     1 of 2   1 of 2        -
+      Wren     1 of 2        -        -
+
+    """
+  with_tool(() => {
+    expect run_on(here, jotted, "--since 2027-04 --min-observations 2") == CommandResult { stdout }
+  })
+}
+
+const two_return = """
+  2026-09-07 Birch, Clover, Fern, Wren
+  2026-10-05 Birch, Clover
+  2026-11-02 Birch, Clover
+  2026-12-07 Birch, Clover, Fern (until 8:30)
+  2027-01-04 Birch, Clover, Wren
+  """
+
+const two_return_notes = """
+  2026-09-07 9:00 Birch, Clover / Fern, Wren
+  2026-09-07 10:00 Birch, Clover / Fern / Wren
+  2026-10-05 9:00 Birch, Clover
+  2026-10-05 10:00 Birch, Clover
+  2026-11-02 9:00 Birch, Clover
+  2026-11-02 10:00 Birch, Clover
+  2026-12-07 9:00 Birch, Clover
+  2026-12-07 10:00 Birch, Clover
+  2027-01-04 9:00 Birch, Clover, Wren
+  """
+
+test "one unnoted day counts as coming, but a day after the last month doesn't" with scenarios {
+  stdout = """
+    Playmate circles, September 2026 to December 2026
+    A tie is a pair who played together in at least 25% of their chances.
+    It takes 2 observations to judge a child or a pair.
+
+    To watch
+      Fern  alone 1 of 2 in 2026-09
+
+    Ties each month (? unknown, - didn't come)
+      Name    2026-09  2026-10  2026-11  2026-12
+      Birch         1        1        1        1
+      Clover        1        1        1        1
+      Fern          1        -        -        ?
+      Wren          1        -        -        -
+
+    Noted alone
+      Name    2026-09  2026-10  2026-11  2026-12
+      Birch    0 of 2   0 of 2   0 of 2   0 of 2
+      Clover   0 of 2   0 of 2   0 of 2   0 of 2
+      Fern     1 of 2        -        -   0 of 0
+      Wren     1 of 2        -        -        -
+
+    """
+  with_tool(() => {
+    expect run_on(
+      two_return,
+      two_return_notes,
+      "--since 2026-09 --month 2026-12 --min-observations 2",
+    ) == CommandResult { stdout }
+  })
+}
+
+test "a child who comes back is listed with their earlier months" with scenarios {
+  stdout = """
+    Playmate circles, September 2026 to January 2027
+    A tie is a pair who played together in at least 25% of their chances.
+    It takes 2 observations to judge a child or a pair.
+
+    To watch
+      Fern  alone 1 of 2 in 2026-09; last here in 2026-12
+      Wren  alone 1 of 2 in 2026-09
+
+    Ties each month (? unknown, - didn't come)
+      Name    2026-09  2026-10  2026-11  2026-12  2027-01
+      Birch         1        1        1        1        ?
+      Clover        1        1        1        1        ?
+      Fern          1        -        -        ?        -
+      Wren          1        -        -        -        ?
+
+    Noted alone
+      Name    2026-09  2026-10  2026-11  2026-12  2027-01
+      Birch    0 of 2   0 of 2   0 of 2   0 of 2   0 of 1
+      Clover   0 of 2   0 of 2   0 of 2   0 of 2   0 of 1
+      Fern     1 of 2        -        -   0 of 0        -
+      Wren     1 of 2        -        -        -   0 of 1
+
+    """
+  with_tool(() => {
+    expect run_on(two_return, two_return_notes, "--since 2026-09 --min-observations 2")
+      == CommandResult { stdout }
+  })
+}
+
+test "a remark may still name a child who has left" with scenarios {
+  here = """
+    2026-09-07 Alder, Birch, Clover, Moss
+    2026-10-05 Birch, Clover, Moss
+    2026-11-02 Birch, Clover, Moss
+    """
+  jotted = """
+    2026-09-07 9:00 Alder, Moss / Birch, Clover
+    2026-09-07 10:00 Alder / Moss / Birch, Clover
+    2026-10-05 9:00 Birch, Clover / Moss
+    2026-10-05 10:00 Birch, Clover / Moss
+    2026-11-02 9:00 Birch, Clover / Moss
+    2026-11-02 10:00 Birch, Clover / Moss
+    """
+  stdout = """
+    Playmate circles, September 2026 to November 2026
+    A tie is a pair who played together in at least 25% of their chances.
+    It takes 2 observations to judge a child or a pair.
+
+    To watch
+      Moss  no ties in 2026-10, 2026-11; last tie with Alder in 2026-09; alone 2 of 2 in 2026-11
+
+    Ties each month (? unknown, - didn't come)
+      Name    2026-09  2026-10  2026-11
+      Alder         1        -        -
+      Birch         1        1        1
+      Clover        1        1        1
+      Moss          1        0        0
+
+    Noted alone
+      Name    2026-09  2026-10  2026-11
+      Alder    1 of 2        -        -
+      Birch    0 of 2   0 of 2   0 of 2
+      Clover   0 of 2   0 of 2   0 of 2
+      Moss     1 of 2   2 of 2   2 of 2
+
+    """
+  with_tool(() => {
+    expect run_on(here, jotted, "--since 2026-09 --min-observations 2 --svg chart.svg")
+      == CommandResult { stdout }
+  })
+}
+
+test "a child who has left stays on the list if they last had no ties, or were never judged"
+    with scenarios {
+  here = """
+    2026-08-03 Alder, Birch, Moss, Wren
+    2026-09-07 Alder, Birch, Ivy, Moss, Wren
+    2026-10-05 Alder, Birch
+    2026-11-02 Alder, Birch
+    """
+  jotted = """
+    2026-08-03 9:00 Alder, Moss / Birch / Wren
+    2026-08-03 10:00 Alder, Moss / Birch / Wren
+    2026-09-07 9:00 Alder, Birch, Wren / Ivy / Moss
+    2026-09-07 10:00 Alder, Birch / Moss / Wren
+    """
+  with_tool(() => {
+    printed = run_on(here, jotted, "--since 2026-08 --month 2026-11 --min-observations 2").stdout
+
+    // Wren was often alone, and has left too, but had found a tie by then.
+    expect helpers.rows_under(printed, "To watch") == [
+      "Moss | no ties in 2026-09; last tie with Alder in 2026-08; alone 2 of 2 in 2026-09; last here in 2026-09",
+      "Ivy | never judged; noted 1 of 2 in 2026-09; last here in 2026-09",
+    ]
   })
 }

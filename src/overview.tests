@@ -43,9 +43,10 @@ fn Reported.alone(self, child: Str) -> Int { @games(child).count(game => game.si
 // The number of months with no ties, and the remarks. Each month may overwrite what's been found.
 fn plain_remarks(span: [Reported], child: Str, everyone: [Text], minimum: Int) -> (Int, Text) {
   var never_judged = "never judged", no_ties = List<Text>(), last_tie = ""
-  var alone = "", unnoted = "", last_here = ""
+  var alone = "", unnoted = "", last_here = "", months_away = 0
   for each in span {
     (month, entry) = (each.play.month, each.ties(child))
+    months_away = if entry == "-" { months_away + 1 } else { 0 }
     if entry == "-" { continue }
     last_here = if month == span[span.size - 1].play.month { "" } else { "last here in {month}" }
     if entry != "?" { never_judged = "" }
@@ -66,6 +67,8 @@ fn plain_remarks(span: [Reported], child: Str, everyone: [Text], minimum: Int) -
       unnoted = if noted < minimum { "noted {noted} of {here} in {month}" } else { "" }
     }
   }
+
+  if months_away >= 2 and never_judged.is_empty() and no_ties.is_empty() { return (0, "") }
 
   var remarks: List<Text> = [never_judged]
   if not no_ties.is_empty() {

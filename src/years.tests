@@ -2,13 +2,14 @@
 import random { Rng }
 import time
 import ./attendance
+import ./concerns { Concerns }
 import ./helpers { date }
 import ./notes
 import ./overview { Overview }
 import ./ties { Criteria }
 
 // The years with seeds below this are tried in every run, and have every kind of remark.
-pub const usual_count = 60
+pub const usual_count = 200
 
 pub data Look { here: List<Text>, games: List<List<Text>> }
 pub data Month { month: time.YearMonth, came: List<Text>, looks: List<Look> }
@@ -92,4 +93,24 @@ test "the usual years have every kind of remark" {
   expect children.any(child => child.last_friends.size == 1)
   expect children.any(child => child.last_friends.size > 1)
   expect children.any(child => child.records.any(each => each.standing == :unknown(:few_chances)))
+}
+
+test "they have children who have left, both on the list to watch and taken off it" {
+  var kept = List<Concerns>(), taken_off = 0
+  for seed in 0..usual_count {
+    span = from_seed(seed).overview()
+    for child in span.children {
+      last =
+        child.records.find_last_where(each => each.standing is not none) else panic("they came")
+      if last + 2 >= span.months.size { continue }
+      if not child.concerns.is_empty() {
+        kept.push(child.concerns)
+      } else if not Concerns(child.records[..last + 1], span.criteria.minimum).is_empty() {
+        taken_off += 1
+      }
+    }
+  }
+
+  expect taken_off > 0
+  expect kept.any(each => each.is_never_judged) and kept.any(each => each.last_tied is not none)
 }
