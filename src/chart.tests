@@ -70,6 +70,7 @@ fn expect_same_as_printed(page: Page, printed: Str) {
   }
 
   expect read_grid(page) == watched + others.map(row => "{row} | ")
+  expect page.labels.any(label => label.text == "To watch") == not watched.is_empty()
 }
 
 // The relative luminance of a color such as #c62828, from 0 for black to 1 for white.
@@ -197,4 +198,25 @@ test "the opening lines fit a chart of one child and one month" {
   expect_true_chart(
     year_of([Month { month: calendar[0], came: ["I"], looks: [] }], Int.max_value())
   )
+}
+
+test "a child who is taken off the list to watch goes among the others, with no remarks" {
+  (everyone, others): (List<Text>, List<Text>) =
+    (["Ash", "Birch", "Fern", "Moss"], ["Ash", "Fern", "Moss"])
+  together = Look { here: everyone, games: [everyone] }
+  birch_alone = Look { here: everyone, games: [others, ["Birch"]] }
+  first = Month { month: calendar[0], came: everyone, looks: [together, birch_alone] }
+  second = Month { month: calendar[1], came: others, looks: [] }
+  moss_alone = Look { here: others, games: [["Ash", "Fern"], ["Moss"]] }
+  third = Month { month: calendar[2], came: others, looks: [moss_alone] }
+
+  expect read_grid(svg.read(draw(year_of([first, second]).overview())))[0]
+    == "Birch | 3 | - | alone 1 of 2 in 2026-09; last here in 2026-09"
+  expect read_grid(svg.read(draw(year_of([first, second, third]).overview())))[1..]
+    == ["Ash | 3 | ? | 1 | ", "Birch | 3 | - | - | ", "Fern | 3 | ? | 1 | "]
+
+  // With Birch off it and Moss not yet on it, there's no list, and so no heading.
+  nobody = year_of([first, second, Month { ..third, looks: [] }])
+  expect nobody.overview().to_watch().is_empty()
+  expect_true_chart(nobody)
 }

@@ -35,11 +35,18 @@ expect_count picture.svg 'class="tie new" d=.*Child' 80
 expect_count picture.svg 'class="group"' 8
 expect_count picture.svg 'The report has 12 more groups' 1
 
-# For the overview, one more child comes from October on, and plays alone until they leave.
+# For the overview, one more child comes in October and November, and plays alone.
 for month in 10 11; do
   echo "2026-$month-01 Sorrel" >> attendance
   for hour in 8 9 10 11 12; do echo "2026-$month-01 $hour:00 Sorrel" >> notes; done
 done
+
+# Two more are tied, but mostly alone. Both come in October, and only Teasel is back in November.
+echo "2026-10-01 Teasel, Vetch" >> attendance
+echo "2026-10-01 8:00 Teasel, Vetch" >> notes
+echo "2026-10-01 9:00 Teasel, Vetch" >> notes
+for hour in 10 11 12; do echo "2026-10-01 $hour:00 Teasel / Vetch" >> notes; done
+echo "2026-11-01 Teasel (until 7:00)" >> attendance
 
 "$PROGRAM" attendance notes --since 2026-01 --svg chart.svg > overview
 
@@ -49,3 +56,9 @@ expect_count overview \
   '^  Sorrel  no ties in 2026-10, 2026-11; alone 5 of 5 in 2026-11; last here in 2026-11$' 1
 expect_count chart.svg '>Child [0-9]*</text>' 100
 expect_count chart.svg '>Sorrel</text>' 1
+expect_count overview '^  Teasel  alone 3 of 5 in 2026-10; last here in 2026-11$' 1
+
+# Vetch has left, and is only in the two tables and the chart's grid.
+expect_count overview '^  Vetch ' 2
+expect_count chart.svg '>Vetch</text>' 1
+expect_count chart.svg 'alone 3 of 5' 1
