@@ -22,6 +22,10 @@ pub spec fn is_latest_to_judge(records: [Record], at: Int) -> Bool {
     and every later in at + 1..records.size { not judges(records[later]) }
 }
 
+spec fn came_lately(records: [Record]) -> Bool {
+  any at in 0..records.size { at >= records.size - 2 and records[at].standing is not none }
+}
+
 // The records run from the oldest month to the last.
 pub fn Concerns.new(records: [Record], minimum: Minimum) -> Concerns {
   claim result.is_never_judged == every record in records { not judges(record) }
@@ -39,13 +43,26 @@ pub fn Concerns.new(records: [Record], minimum: Minimum) -> Concerns {
     }
   }
 
-  claim result.often_alone == often_alone(records, minimum)
-  claim result.seldom_noted == seldom_noted(records, minimum)
+  spec was_tied = any at in 0..records.size {
+    is_latest_to_judge(records, at) and has_tie(records[at])
+  }
+
+  claim if came_lately(records) or not was_tied {
+    result.often_alone == often_alone(records, minimum)
+      and result.seldom_noted == seldom_noted(records, minimum)
+  } else {
+    result.is_empty()
+  }
+
   claim result.last_here == if result.is_empty() { none } else { last_here(records) }
   claim result.is_empty()
-    == (result.often_alone is none
-      and result.seldom_noted is none
-      and any at in 0..records.size { is_latest_to_judge(records, at) and has_tie(records[at]) })
+    == (result.often_alone is none and result.seldom_noted is none and was_tied)
+
+  // With only one or two months, nobody loses a remark.
+  claim if records.size <= 2 {
+    result.often_alone == often_alone(records, minimum)
+      and result.seldom_noted == seldom_noted(records, minimum)
+  }
 
   // However long a child is then away or unnoted, a month with no ties stays until they have a tie.
   claim every at in 0..records.size {
