@@ -70,6 +70,16 @@ minimum" is `--min-observations`.
 | noted 3 of 40 in 2026-11 | In the latest month in which they're here for at least the minimum, they're noted less than that. |
 | last here in 2026-10 | They have another remark, and didn't come in the last month. |
 
+A child **has left** if they're in the attendance of neither of the overview's last two months,
+which are the last two columns of its tables. One day in either is enough to count as coming, even
+if no note names them. A month with no attendance has no column, and days after the last month don't
+count. With one or two columns, nobody has left.
+
+A child who has left has no remarks, and so is off the list, if the latest month that judges them
+shows a tie. One who had no ties then, or was never judged, stays on it, since being away never
+clears those. Either way, they're still in both tables and the chart, and may be named as another
+child's last tie. A child who comes back is listed again, with their earlier months.
+
 The chart has the table of ties as a grid, in darker green for more ties and in red for none. The
 children to watch come first, with their remarks.
 
@@ -107,9 +117,12 @@ makes millions of groups, and a month's report then takes minutes and gigabytes.
 - An overview has just the months of its span that have attendance, oldest first, and each child who
   came in them once. For each month that they came, it has the same number of ties as that month's
   own findings, or is unknown as they are, and counts the times that they were alone.
-- Each remark applies exactly as the table above says, with those months, friends and counts. A
-  child is left off the list to watch only if the latest month that judges them shows a tie. Being
-  away or unknown never clears a month with no ties, and never counts as one.
+- A child who has left has no remarks if the latest month that judges them shows a tie. For every
+  other child, each remark applies exactly as the table above says, with those months, friends and
+  counts.
+- A child is left off the list to watch only if the latest month that judges them shows a tie, even
+  if they have left. Being away or unknown never clears a month with no ties, and never counts as
+  one.
 - The list to watch has each child with a remark once, by most months without ties. The chart's
   order begins with that list, and has every child once.
 
