@@ -90,59 +90,60 @@ overview, and nearly a gigabyte. A threshold so low that most pairs of so large 
 makes millions of groups, and a month's report then takes minutes and gigabytes.
 
 ## What's proved, and what's tested
-**Proved,** for any stays and observations once they've been read:
-- A child is present at a time exactly when one of that day's stays covers it. A roster has each
-  child with a stay in its months once, and nobody else.
-- Noting that a child is playing never changes who was present, or replaces another note.
+The proved rules are about what the program works out once the two files have been read. They don't
+cover reading the files, printing or drawing the answers, or a run that panics or doesn't finish.
+
+**Proved, for a month:**
+- A child is present at a time exactly when the attendance has them here then. Recording a note
+  never changes who was present, or replaces another note.
+- Every child who came that month is included.
 - A pair's chances are exactly the observations at which both were present and at least one is
-  named. An observation that either of them missed, or that names neither, doesn't change their
-  counts.
-- Two children who are named often enough, and neither of them ever without the other in the same
-  game, are a tie at any threshold.
-- A pair is judged a tie exactly when there are enough observations and it meets the threshold. The
-  findings list every tie, and no other pair as one, with its counts for both months.
-- A child who is named in too few of the month's observations is unknown. A child is isolated
-  exactly when at least one of their pairs can be judged, and none is at the threshold.
-- Every pair in a group that's found is a tie that month. If there are more than eight groups, eight
-  different ones are picked for the picture, and otherwise all are.
-- A tie is new exactly when the previous month's observations show that it wasn't one, and only then
-  does the remark on it begin with "new". A pair is "no longer a tie" only if it was one, and is now
-  known not to be.
-- A tie is perhaps new exactly when the previous month has some observations, but too few to judge
-  the pair, and only then does the remark on it say so.
-- The findings list, for each child, exactly those ties of the previous month that can't be judged
-  now, in the roster's order.
-- Each child on the roster gets exactly one wedge, unless they're unknown, and then none. A child
-  with more ties is never given a ring farther out, and the outermost has just the isolated children.
-- An overview has just the months of its span that have attendance, oldest first, and each child who
-  came in them once. For each month that they came, it has the same number of ties as that month's
-  own findings, or is unknown as they are, and counts the times that they were alone.
+  named. Any other observation leaves their counts unchanged.
+- A pair is a tie exactly when there are enough observations to judge it, and it meets the threshold.
+  Every tie is found, with its counts for this month and the previous one.
+- Two children who are named often enough, and only ever in the same game as each other, are a tie
+  at any threshold.
+- A child who is named in too few observations is unknown.
+- A child has "no ties" exactly when at least one of their pairs can be judged, and none of their
+  pairs, judged or not, is at the threshold.
+- Every pair in a group is a tie. Eight different groups are picked for the picture, or all of them
+  if there are fewer.
+- A tie is called "new" exactly when the previous month shows that it wasn't one, and "perhaps new"
+  exactly when that month has some observations, but too few to judge the pair.
+- A pair is "no longer a tie" only if it was one, and is now known not to be.
+- Among the children included, each one's ties from the previous month that can't be judged now are
+  found, and no others.
+- Each child gets one wedge, unless they're unknown, and then none. A child with more ties is never
+  on a ring farther out, and the outermost ring has just the children with no ties.
+
+**Proved, for an overview:**
+- It has just the months of its span that have attendance, oldest first, and each child who came in
+  them once.
+- For each month that a child came, it has the same number of ties as that month's own report, or is
+  unknown as that is. It counts the times that they were alone.
 - A child who has left has no remarks if the latest month that judges them shows a tie. For every
   other child, each remark applies exactly as the table above says, with those months, friends and
   counts.
-- A child is left off the list to watch only if the latest month that judges them shows a tie, even
-  if they have left. Being away or unknown never clears a month with no ties, and never counts as
-  one.
-- The list to watch has each child with a remark once, by most months without ties. The chart's
+- A child is left off "To watch" only if the latest month that judges them shows a tie. A month in
+  which they're away or unknown never clears a month with no ties, and never counts as one.
+- "To watch" has each child with a remark once, with the most months without ties first. The chart's
   order begins with that list, and has every child once.
-
-The proofs stop at the findings, the rings' numbers and the remark on a tie. They say nothing of
-positions in pixels, of the SVG or the report's rows, or of a run that panics or doesn't finish.
 
 **Only tested:**
 - The picture. The tests read the SVG of generated classes back, by where things are drawn, and
-  compare it with the findings: the name in each disc and the label of the ring under it, the two
-  children that each line joins and what the key says of its style, who is inside each outline and
-  who has its badge, the list of unknown children, that each name fits its disc clear of the badges,
-  that no line shows through a label, and that nothing runs off the page. They use no browser, and
-  assume Helvetica or Arial.
+  check each child's name and ring, each line's two children and style, each outline's members and
+  badges, and the list of unknown children. They also check that each name fits its disc clear of
+  the badges, that no line shows through a label, and that nothing runs off the page. They use no
+  browser, and assume Helvetica or Arial.
 - The report, which is read back row by row in the same way.
 - The overview's words and rows, and the order of children with equally many months without ties.
   Generated years are compared with each month's printed report, and with a plain model.
 - The chart, which is read back and compared with the printed overview: its rows, shades and key,
   and that no text overlaps or leaves the page, with up to 40 children and 12 months.
-- Turning the two files into stays and observations, telling which names are the same child, and
-  refusing each bad line by its number. This is compared with a plain model, as are the findings.
+- Reading the two files, telling which names are the same child, and refusing each bad line by its
+  number. This is compared with a plain model, as are a month's answers.
+- That a month also includes the children who came only in the previous one, and has nobody else and
+  nobody twice. So it's only tested that a friend who was away all month is named.
 - That the command uses the months and options that it was given, and never saves over an input.
 - That every group is found, that every tie that has ended is listed, and who a child is most often
   with.
