@@ -57,10 +57,10 @@ and these notes, and `--min-observations 1`:
 These follow README.md or NOTES.md, so I don't count them as bugs, but each could hurt a user.
 
 1. **One game with a visitor can keep a child with no ties off "To watch".** Moss has a tie in
-   September. In October and November, Moss is noted 24 times a month, each time with one of six
-   children in turn, and is listed with `no ties in 2026-10, 2026-11`. Now let a guest come for one day
-   a month, and play with Moss in one of that day's two looks. Moss becomes `?` in both months, and
-   is off the list. Should a pair with two chances outweigh 24 observations?
+   September. In October and November, Moss is noted 24 times a month, once alone and otherwise with
+   one of six children in turn, and is listed with `no ties in 2026-10, 2026-11`. Now let a guest come
+   for just that day, which has two looks, and join Moss in that one game. Moss becomes `?` in both
+   months, and is off the list. Should a pair with two chances outweigh 24 observations?
 2. **An afternoon written as `1:30` is read as the night, with no warning.** Fern is here `(until
    12:00)` for five days, and is with Alder at each 9:30 look. Alder is with Birch at `1:00`, `1:30`,
    `2:00` and `2:30`. Fern is counted as present for those, and has "No ties", with `5 of 25` in place
