@@ -82,3 +82,47 @@ These follow README.md or NOTES.md, so I don't count them as bugs, but each coul
    children, and 18 s and 2 GB for 80, with 2.5 million groups. For 100, I stopped it at 130 s and
    6 GB. A year of 100 children with a minute for each game takes 37 s, or 120 s for an overview. With
    25 children, it takes a second at most.
+
+## 2027-01-09, at 2bdc33d
+I found no new bug. The code hasn't changed since the review above, so its two bugs are still open.
+I looked where it didn't.
+
+### What I tried
+- 2,000 random classes against a model of my own, for what the review above doesn't list: new, perhaps
+  new and ended ties, each line's style, last month's ties that can't be judged, and "Most often
+  with". They had two stays in a day, notes at the very minute of arriving or leaving, a new year and
+  a skipped month. All matched, and shuffling the lines changed neither the report nor the picture.
+- 1,520 pictures of ties that I chose, such as chains, circles, stars, trees and overlapping groups,
+  with up to 70 children and long names. Every chain and circle sat in neighboring wedges, no line
+  left the rings or passed behind a third child, and each outline had just its members. In 800 more,
+  no line was hidden along another from the same child, and no outline under another.
+- 3,000 damaged copies of the sample, and 800 that were cut short. None panicked. Control characters
+  in a name are refused, and noncharacters leave the SVG well formed.
+- Options in any order or repeated, odd paths for `--svg`, eight runs saving one picture at once, and
+  a save that fails midway, which leaves the old picture whole.
+- Time: an overview of ten years takes 1 s with 30 children, and one of five years 6 s with 100. A
+  month's report and picture take 12 s for 200 children in small games.
+
+### For the owner to decide
+None of these breaks a rule, as I read them, but each could hurt a user.
+
+1. **A child who comes seldom can be alone at every look for months, and never be on "To watch".**
+   Wren has ties in September. From October to January, Wren comes on four days a month, with one
+   look a day, and is noted alone each time. With `--since 2026-09` there's no list at all, though the
+   tables have `?` and `4 of 4` for each of those months. Every remark needs the minimum within one
+   month. Should 16 of 16 over four months count?
+2. **The first days of a month can clear a whole term's remarks.** Moss is listed with `no ties in
+   2026-09, 2026-10, 2026-11; alone 20 of 20 in 2026-11`. Add five looks from the first three days of
+   December, with Moss in Alder and Birch's game at three and alone at two. Moss is off the list. The
+   last month defaults to the latest in the notes, and the overview doesn't say how few observations
+   it has so far.
+3. **A Hebrew name scrambles its rows of the printed tables,** in a viewer that handles right-to-left
+   text. The overview's row `נועה  1  0`, opened in Chromium, shows `0` under Name, `1` under the first
+   month and the name under the second. The characters are in the right order, and the chart is right.
+4. **More spellings of one name make two children, with no warning,** when the attendance has both:
+   `Ştefan` and `Ștefan`, as older and newer Romanian keyboards type it, the Vietnamese `Hoà` and
+   `Hòa`, and half-width or full-width letters, as in `ﾊﾅ` and `ハナ`. NOTES.md's "how an accent was
+   typed" might be read to cover the first two, so settle them along with the two bugs above.
+5. **A time may have seconds, which README.md doesn't say.** `9:30:00` and `9:30:20` are two
+   observations. So if an app stamps each game as it's typed, one look becomes several, and children
+   who are apart use two of their chances.
