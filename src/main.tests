@@ -1189,3 +1189,117 @@ test "a child who has left stays on the list if they last had no ties, or were n
     ]
   })
 }
+
+test "one game with a visitor doesn't hide a child with no ties" with scenarios {
+  here = """
+    2026-09-07 Alder, Birch, Clover, Dove, Elm, Fern, Moss
+    2026-10-05 Alder, Birch, Clover, Dove, Elm, Fern, Moss
+    2026-10-06 Alder, Birch, Clover, Dove, Elm, Fern, Moss
+    2026-10-07 Alder, Birch, Clover, Dove, Elm, Fern, Moss, Guest
+    """
+  jotted = """
+    2026-09-07 9:00 Alder, Birch, Moss / Clover, Dove / Elm, Fern
+    2026-09-07 10:00 Alder, Birch, Moss / Clover, Dove / Elm, Fern
+    2026-09-07 11:00 Alder, Birch, Moss / Clover, Dove / Elm, Fern
+    2026-09-07 12:00 Alder, Birch, Moss / Clover, Dove / Elm, Fern
+    2026-09-07 13:00 Alder, Birch, Moss / Clover, Dove / Elm, Fern
+    2026-10-05 9:00 Birch / Clover, Dove / Elm, Fern / Moss, Alder
+    2026-10-05 10:00 Alder / Clover, Dove / Elm, Fern / Moss, Birch
+    2026-10-05 11:00 Alder, Birch / Dove / Elm, Fern / Moss, Clover
+    2026-10-05 12:00 Alder, Birch / Clover / Elm, Fern / Moss, Dove
+    2026-10-05 13:00 Alder, Birch / Clover, Dove / Fern / Moss, Elm
+    2026-10-06 9:00 Alder, Birch / Clover, Dove / Elm / Moss, Fern
+    2026-10-06 10:00 Birch / Clover, Dove / Elm, Fern / Moss, Alder
+    2026-10-06 11:00 Alder / Clover, Dove / Elm, Fern / Moss, Birch
+    2026-10-06 12:00 Alder, Birch / Dove / Elm, Fern / Moss, Clover
+    2026-10-06 13:00 Alder, Birch / Clover / Elm, Fern / Moss, Dove
+    2026-10-07 9:00 Alder, Birch / Clover, Dove / Fern / Moss, Elm
+    2026-10-07 10:00 Alder, Birch / Clover, Dove / Elm, Fern / Moss, Guest
+    """
+  stdout = """
+    Playmate circles, September 2026 to October 2026
+    A tie is a pair who played together in at least 25% of their chances.
+    It takes 5 observations to judge a child or a pair.
+
+    To watch
+      Moss   no ties in 2026-10; last ties with Alder, Birch in 2026-09
+      Guest  never judged
+
+    Ties each month (? unknown, - didn't come)
+      Name    2026-09  2026-10
+      Alder         2        1
+      Birch         2        1
+      Clover        1        1
+      Dove          1        1
+      Elm           1        1
+      Fern          1        1
+      Guest         -        ?
+      Moss          2        0
+
+    Noted alone
+      Name    2026-09  2026-10
+      Alder    0 of 5  2 of 12
+      Birch    0 of 5  2 of 12
+      Clover   0 of 5  2 of 12
+      Dove     0 of 5  2 of 12
+      Elm      0 of 5  1 of 12
+      Fern     0 of 5  2 of 12
+      Guest         -   0 of 1
+      Moss     0 of 5  0 of 12
+
+    """
+  with_tool(() => {
+    expect run_on(here, jotted, "--since 2026-09") == CommandResult { stdout }
+  })
+}
+
+test "at 25%, a visitor in 2 of a child's 8 games leaves them unknown, but not in 2 of 9"
+    with scenarios {
+  here = """
+    2026-11-02 Alder (from 6:00), Birch, Moss, Wren
+    2026-11-03 Alder, Birch, Moss, Wren, Dove, Lark
+    """
+  jotted = """
+    2026-11-02 6:00 Alder, Birch / Moss
+    2026-11-02 7:00 Alder, Birch / Moss / Wren
+    2026-11-02 8:00 Alder, Birch / Moss / Wren
+    2026-11-02 9:00 Alder, Birch / Moss / Wren
+    2026-11-02 10:00 Alder, Birch / Moss / Wren
+    2026-11-02 11:00 Alder, Birch / Moss / Wren
+    2026-11-02 12:00 Alder, Birch / Moss / Wren
+    2026-11-03 9:00 Alder, Birch / Moss, Dove / Wren, Lark
+    2026-11-03 10:00 Alder, Birch / Moss, Dove / Wren, Lark
+    """
+  stdout = """
+    Playmate circles, November 2026
+    9 observations. A tie is a pair who played together in at least 25% of their chances.
+    It takes 5 observations to judge a child or a pair. October has no notes to compare with.
+
+    No ties this month
+      Moss  most often with Dove, 2 of 2
+
+    Unknown: too few observations to tell
+      Dove  here for 2, noted in 2
+      Lark  here for 2, noted in 2
+      Wren  too little is known of possible playmates
+
+    Children
+      Name   Here  Noted     Ties  Most often with
+      Alder     9      9        1  Birch, 9 of 9
+      Birch     9      9        1  Alder, 9 of 9
+      Dove      2      2  unknown  Moss, 2 of 2
+      Lark      2      2  unknown  Wren, 2 of 2
+      Moss      9      9        0  Dove, 2 of 2
+      Wren      9      8  unknown  Lark, 2 of 2
+
+    Ties
+      Alder and Birch  9 of 9  100%
+
+    """
+  with_tool(() => {
+    expect run_on(here, jotted, "--svg out.svg") == CommandResult { stdout }
+    shown = Drawing(scenarios.read_file("out.svg") else "")
+    expect Map.of(shown.discs, disc => (disc.name, shown.ring_under(disc)?.label else ""))
+      == Map.of_pairs([("Alder", "1 tie"), ("Birch", "1 tie"), ("Moss", "no ties")])
+  })
+}
