@@ -111,7 +111,13 @@ test "the findings match a plain reading of the rules" (
   for a, child in month.children {
     others = [0, 1, 2, 3].filter(b => b != a and chances(november, a, b) > 0)
     is_isolated = others.any(b => is_tie(november, a, b, threshold, minimum) == false)
-      and others.all(b => shared(november, a, b) * 100 < threshold * chances(november, a, b))
+      and others.all(b => match is_tie(november, a, b, threshold, minimum) {
+        some(is_tied) => not is_tied
+        none => [chances(november, a, b), noted(november, a)].any(
+          whole => shared(november, a, b) * 100 < threshold * whole
+        )
+      })
+
     expect child.times_noted == noted(november, a)
     expect child.times_present == november.count(day => is_here(day[a]))
 

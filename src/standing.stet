@@ -14,6 +14,11 @@ pub fn Standing.tie_count(self) -> Size {
   if self is :tied(count) { count } else { 0 }
 }
 
+spec fn is_likely_tie(seen: [Observation], child: Str, other: Str, criteria: Criteria) -> Bool {
+  meets_threshold(tally(seen, child, other), criteria)
+    and tally(seen, child, other).together * 100 >= times_noted(seen, child) * criteria.threshold
+}
+
 pub fn assess(seen: [Observation], child: Str, roster: [Text], criteria: Criteria) -> Standing {
   claim (result == :unknown(:seldom_noted)) == (times_noted(seen, child) < criteria.minimum)
   claim (result is :tied(_)) == roster.any(other => judge(seen, child, other, criteria) == :tie)
@@ -21,24 +26,34 @@ pub fn assess(seen: [Observation], child: Str, roster: [Text], criteria: Criteri
     count == roster.count(other => judge(seen, child, other, criteria) == :tie)
   }
 
-  // Nobody is called isolated for having been away, or while any pair of theirs is at the
-  // threshold, even one that can't be judged yet.
+  // Nobody is called isolated for having been away, or while they spend the threshold's share of
+  // their time with one playmate, even if that pair can't be judged yet.
   claim if result == :isolated {
     observation.times_present(seen, child) >= criteria.minimum and every other in roster {
       if other != child and tally(seen, child, other).together > 0 {
-        not meets_threshold(tally(seen, child, other), criteria)
+        not is_likely_tie(seen, child, other, criteria)
       }
     }
   }
 
   // But a child who is known to play apart from everyone isn't passed over as unknown.
+  spec is_comparable = any other in roster { judge(seen, child, other, criteria) == :no_tie }
   claim (result == :isolated)
-    == ((any other in roster { judge(seen, child, other, criteria) == :no_tie })
-      and every other in roster {
-        other == child
-          or tally(seen, child, other).chances == 0
-          or not meets_threshold(tally(seen, child, other), criteria)
-      })
+    == (is_comparable and every other in roster {
+      other == child
+        or (judge(seen, child, other, criteria) != :tie
+          and not is_likely_tie(seen, child, other, criteria))
+    })
+
+  // However many visitors come, a few games with each can't hide a child who has been well
+  // observed.
+  claim if is_comparable and result is :unknown(_) {
+    any other in roster {
+      other != child
+        and tally(seen, child, other).together * 100
+          >= times_noted(seen, child) * criteria.threshold
+    }
+  }
 
   if times_noted(seen, child) < criteria.minimum { return :unknown(:seldom_noted) }
 

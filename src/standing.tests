@@ -24,3 +24,18 @@ test "a child whose playmate has only just joined is unknown" {
 
 expect standing_of_a(["abc", "abc", "a bc"]) == :tied(2)
 expect standing_of_a([]) == :unknown(:seldom_noted)
+
+test "a visitor makes a child unknown only with the threshold's share of the child's games" {
+  (with_visitor, alone, threshold) = (each(1..5), each(5..17), each(10, 25, 26, 50))
+  seen = looks(List.filled(with_visitor, "ab c") + List.filled(alone, "a c"))
+  is_enough = 100 * with_visitor >= threshold * (with_visitor + alone)
+  expect assess(seen, "a", ["a", "b", "c"], Criteria { threshold, minimum: 5 })
+    == if is_enough { :unknown(:few_chances) } else { :isolated }
+}
+
+test "that share isn't enough if the pair itself is under the threshold" {
+  seen = looks(["ab c", "ab c", "a ?b c", "a ?b c", "?a b c"])
+  criteria = Criteria { threshold: 50, minimum: 4 }
+  expect assess(seen[..4], "a", ["a", "b", "c"], criteria) == :unknown(:few_chances)
+  expect assess(seen, "a", ["a", "b", "c"], criteria) == :isolated
+}
