@@ -43,8 +43,10 @@ has left.
 - The defaults are a threshold of 25% and 5 observations. The same 5 applies to a pair's chances.
 - A tie is "perhaps new" if the previous month has some observations, but too few to judge the pair,
   as when a child has just joined. It's shown apart from the ties that are known to be new.
-- A well-observed child with no tie is unknown if none of their pairs can be judged, or if a pair
-  that can't be judged yet is at the threshold.
+- A well-observed child with no tie is unknown if none of their pairs can be judged. They're also
+  unknown if a pair that can't be judged yet is at the threshold, and its games together are at
+  least the threshold's share of the times that the child is noted. Either way, the pair stays
+  unjudged.
 - A child whose only friend is away stays isolated. Their row in the report names each of last
   month's ties that can't be judged, for any reason, in the order of the Children table. The picture
   doesn't.

@@ -46,7 +46,10 @@ different minutes use two of their chances, so give every game of one look the s
   the outer ring means "no ties". Such a child's pairs aren't judged, nor is a pair with too few
   chances.
 - A child with **no ties** is listed first in the report, with any of their ties from the previous
-  month that can't be judged now, as when the friend is away.
+  month that can't be judged now, as when the friend is away. They're unknown instead if none of
+  their pairs can be judged, or if they may have a tie that can't be judged yet. That takes a pair
+  at the threshold whose games together are also the threshold's share of the times that the child
+  is noted. At 25%, a visitor in 2 of a child's 8 games is enough, and in 2 of 9 isn't.
 - A **group** is three or more children of whom every pair is a tie, and whom nobody else could
   join. The report lists them all, and the picture outlines up to eight.
 - A tie is **new** if the pair was under the threshold in the previous month, and **perhaps new**
@@ -104,8 +107,9 @@ cover reading the files, printing or drawing the answers, or a run that panics o
 - Two children who are named often enough, and only ever in the same game as each other, are a tie
   at any threshold.
 - A child who is named in too few observations is unknown.
-- A child has "no ties" exactly when at least one of their pairs can be judged, and none of their
-  pairs, judged or not, is at the threshold.
+- A child has "no ties" exactly when at least one of their pairs can be judged, none is a tie, and
+  no other both is at the threshold and has that share of the times that the child is noted. So a
+  few games with visitors never make such a child unknown.
 - Every pair in a group is a tie. Eight different groups are picked for the picture, or all of them
   if there are fewer.
 - A tie is called "new" exactly when the previous month shows that it wasn't one, and "perhaps new"

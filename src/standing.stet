@@ -66,7 +66,11 @@ pub fn assess(seen: [Observation], child: Str, roster: [Text], criteria: Criteri
   if is_compared and not may_have_tie { :isolated } else { :unknown(:few_chances) }
 }
 
+// A visitor's pair can be at the threshold after one game, so their games also have to be that
+// share of all the child's own.
 fn looks_like_tie(seen: [Observation], child: Str, other: Str, criteria: Criteria) -> Bool {
   counts = tally(seen, child, other)
-  counts.chances > 0 and counts.percent() >= criteria.threshold
+  counts.chances > 0
+    and counts.percent() >= criteria.threshold
+    and counts.together * 100 >= times_noted(seen, child) * criteria.threshold
 }
