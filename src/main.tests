@@ -1303,3 +1303,70 @@ test "at 25%, a visitor in 2 of a child's 8 games leaves them unknown, but not i
       == Map.of_pairs([("Alder", "1 tie"), ("Birch", "1 tie"), ("Moss", "no ties")])
   })
 }
+
+test "a child who comes seldom is watched if they're often alone in those months together"
+    with scenarios {
+  here = """
+    2026-09-07 Alder, Birch, Elm, Fern, Moss, Oak, Wren
+    2026-10-05 Alder, Birch, Elm (until 11:00), Fern (until 11:00), Moss (until 11:00), Oak (until 10:00), Wren (until 12:00)
+    2026-11-02 Alder, Birch, Moss (until 9:00), Wren (until 12:00)
+    2026-12-07 Alder, Birch, Elm (until 11:00), Fern (until 11:00), Moss (until 11:00), Oak (until 10:00), Wren (until 12:00)
+    """
+  jotted = """
+    2026-09-07 9:00 Alder, Birch / Elm, Fern / Moss, Oak, Wren
+    2026-09-07 10:00 Alder, Birch / Elm, Fern / Moss, Oak, Wren
+    2026-09-07 11:00 Alder, Birch / Elm / Fern / Moss, Oak, Wren
+    2026-09-07 12:00 Alder, Birch / Elm / Fern / Moss, Oak, Wren
+    2026-09-07 13:00 Alder, Birch / Elm / Fern / Moss, Oak, Wren
+    2026-10-05 9:00 Alder, Birch, Fern / Elm / Moss / Oak / Wren
+    2026-10-05 10:00 Alder, Birch, Fern / Elm / Moss / Oak / Wren
+    2026-10-05 11:00 Alder, Birch, Fern / Elm / Moss / Wren
+    2026-10-05 12:00 Alder, Birch / Wren
+    2026-10-05 13:00 Alder, Birch
+    2026-11-02 9:00 Alder, Birch / Wren
+    2026-11-02 10:00 Alder, Birch / Wren
+    2026-11-02 11:00 Alder, Birch / Wren
+    2026-11-02 12:00 Alder, Birch / Wren
+    2026-11-02 13:00 Alder, Birch
+    2026-12-07 9:00 Alder, Birch, Fern, Moss / Elm / Oak / Wren
+    2026-12-07 10:00 Alder, Birch, Fern, Moss / Elm / Oak / Wren
+    2026-12-07 11:00 Alder, Birch, Fern, Moss / Wren
+    2026-12-07 12:00 Alder, Birch / Wren
+    2026-12-07 13:00 Alder, Birch
+    """
+  stdout = """
+    Playmate circles, September 2026 to December 2026
+    A tie is a pair who played together in at least 25% of their chances.
+    It takes 5 observations to judge a child or a pair.
+
+    To watch
+      Elm   alone 5 of 5 in 2026-10, 2026-12
+      Fern  alone 3 of 5 in 2026-09
+      Moss  alone 3 of 6 in 2026-10, 2026-12
+      Wren  alone 12 of 12 in 2026-10, 2026-11, 2026-12
+
+    Ties each month (? unknown, - didn't come)
+      Name   2026-09  2026-10  2026-11  2026-12
+      Alder        1        1        1        1
+      Birch        1        1        1        1
+      Elm          1        ?        -        ?
+      Fern         1        ?        -        ?
+      Moss         2        ?        ?        ?
+      Oak          2        ?        -        ?
+      Wren         2        ?        ?        ?
+
+    Noted alone
+      Name   2026-09  2026-10  2026-11  2026-12
+      Alder   0 of 5   0 of 5   0 of 5   0 of 5
+      Birch   0 of 5   0 of 5   0 of 5   0 of 5
+      Elm     3 of 5   3 of 3        -   2 of 2
+      Fern    3 of 5   0 of 3        -   0 of 3
+      Moss    0 of 5   3 of 3   0 of 0   0 of 3
+      Oak     0 of 5   2 of 2        -   2 of 2
+      Wren    0 of 5   4 of 4   4 of 4   4 of 4
+
+    """
+  with_tool(() => {
+    expect run_on(here, jotted, "--since 2026-09") == CommandResult { stdout }
+  })
+}
