@@ -26,6 +26,13 @@ spec fn came_lately(records: [Record]) -> Bool {
   any at in 0..records.size { at >= records.size - 2 and records[at].standing is not none }
 }
 
+// A month is thin if the child is noted less than the minimum in it. These are the ones at the end.
+spec fn is_start_of_thin_months(records: [Record], start: Int, minimum: Minimum) -> Bool {
+  0 <= start <= records.size
+    and (start == 0 or records[start - 1].times_noted >= minimum)
+    and every at in start..records.size { records[at].times_noted < minimum }
+}
+
 // The records run from the oldest month to the last.
 pub fn Concerns.new(records: [Record], minimum: Minimum) -> Concerns {
   claim result.is_never_judged == every record in records { not judges(record) }
@@ -75,6 +82,17 @@ pub fn Concerns.new(records: [Record], minimum: Minimum) -> Concerns {
   // Nor is a month of being away or unnoted ever held against them.
   claim every month in result.without_ties {
     any record in records { record.month == month and record.standing == :isolated }
+  }
+
+  // A child who has been alone at every look since their last well-observed month is listed,
+  // however thinly those looks are spread over the months.
+  claim every start in 0..records.size {
+    if came_lately(records)
+        and is_start_of_thin_months(records, start, minimum)
+        and records[start..].sum(each => each.times_noted) >= minimum
+        and every each in records[start..] { each.times_alone == each.times_noted } {
+      result.often_alone is not none
+    }
   }
 
   last_tied = records.find_last_where(record => record.standing is some(:tied(_)))

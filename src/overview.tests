@@ -44,6 +44,7 @@ fn Reported.alone(self, child: Str) -> Int { @games(child).count(game => game.si
 fn plain_remarks(span: [Reported], child: Str, everyone: [Text], minimum: Int) -> (Int, Text) {
   var never_judged = "never judged", no_ties = List<Text>(), last_tie = ""
   var alone = "", unnoted = "", last_here = "", months_away = 0
+  var thin_months = List<Text>(), thin_noted = 0, thin_apart = 0
   for each in span {
     (month, entry) = (each.play.month, each.ties(child))
     months_away = if entry == "-" { months_away + 1 } else { 0 }
@@ -61,11 +62,22 @@ fn plain_remarks(span: [Reported], child: Str, everyone: [Text], minimum: Int) -
     (here, noted, apart) = (each.here(child), each.games(child).size, each.alone(child))
     if noted >= minimum {
       alone = if apart >= noted - apart { "alone {apart} of {noted} in {month}" } else { "" }
+      thin_months.clear()
+      thin_noted = 0
+      thin_apart = 0
+    } else if noted > 0 {
+      thin_months.push("{month}")
+      thin_noted += noted
+      thin_apart += apart
     }
 
     if here >= minimum {
       unnoted = if noted < minimum { "noted {noted} of {here} in {month}" } else { "" }
     }
+  }
+
+  if thin_noted >= minimum and thin_apart >= thin_noted - thin_apart {
+    alone = "alone {thin_apart} of {thin_noted} in {thin_months.join(", ")}"
   }
 
   if months_away >= 2 and never_judged.is_empty() and no_ties.is_empty() { return (0, "") }
