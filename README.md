@@ -70,6 +70,7 @@ minimum" is `--min-observations`.
 | no ties in 2026-09, 2027-01 | The latest month that judges them shows no ties. It lists each such month since their last tie. |
 | last tie with Clover in 2026-08 | They had a tie before those months. It names all that they had then. |
 | alone 18 of 27 in 2026-11 | In the latest month in which they're noted at least the minimum, they're alone at least half the time. |
+| alone 12 of 12 in 2026-10, 2026-12 | The same is true of the months after that one together, or of all the months if there's no such one: they're noted at least the minimum, and alone at least half the time. It lists those that note them, and takes the place of the remark above. |
 | noted 3 of 40 in 2026-11 | In the latest month in which they're here for at least the minimum, they're noted less than that. |
 | last here in 2026-10 | They have another remark, and didn't come in the last month. |
 

@@ -7,11 +7,14 @@ pub data Concerns {
   is_never_judged: Bool,
   without_ties: List<time.YearMonth>,  // The months with no ties since the last that had one.
   last_tied: time.YearMonth?,          // That month, if there are any such months after it.
-  often_alone: Record?,
+  often_alone: Solitude?,
   seldom_noted: Record?,
   // Being away is no concern by itself, so this is only beside another.
   last_here: time.YearMonth?,
 }
+
+// How often a child was alone, in total, and the months that those notes come from.
+pub data Solitude { months: List<time.YearMonth>, times_alone: Size, times_noted: Size }
 
 pub spec fn has_tie(record: Record) -> Bool { record.standing is some(:tied(_)) }
 pub spec fn judges(record: Record) -> Bool { record.standing is some(:tied(_) | :isolated) }
@@ -128,22 +131,50 @@ fn has_left(records: [Record]) -> Bool {
   records.last_items(2).all(record => record.standing is none)
 }
 
-fn often_alone(records: [Record], minimum: Minimum) -> Record? {
-  claim if every record in records { record.times_noted < minimum } { result is none }
-  claim every at, record in records {
-    if record.times_noted >= minimum
-        and every later in at + 1..records.size { records[later].times_noted < minimum } {
+fn often_alone(records: [Record], minimum: Minimum) -> Solitude? {
+  claim every start in 0..=records.size {
+    if is_start_of_thin_months(records, start, minimum) {
       result
-        == if record.times_alone >= record.times_noted - record.times_alone {
-          some(record)
+        == if alone_in(records[start..], minimum) is some(lately) {
+          some(lately)
+        } else if start > 0 {
+          alone_in(records[start - 1..start], minimum)
         } else {
           none
         }
     }
   }
 
-  latest = try records.last_where(record => record.times_noted >= minimum)
-  if 2 * latest.times_alone >= latest.times_noted { latest } else { none }
+  // Adding months together never costs a child the remark that one month earned them.
+  claim every at, record in records {
+    if is_start_of_thin_months(records, at + 1, minimum)
+        and 2 * record.times_alone >= record.times_noted {
+      result is not none
+    }
+  }
+
+  latest = records.find_last_where(record => record.times_noted >= minimum)
+    else return alone_in(records, minimum)
+  alone_in(records[latest + 1..], minimum) else alone_in(records[latest..latest + 1], minimum)
+}
+
+// Returns none unless these months together note the child enough, and alone half the time or more.
+fn alone_in(records: [Record], minimum: Minimum) -> Solitude? {
+  spec alone = records.sum(each => each.times_alone)
+  spec noted = records.sum(each => each.times_noted)
+  claim (result is not none) == (noted >= minimum and alone >= noted - alone)
+  claim if result is some(found) {
+    found.times_alone == alone
+      and found.times_noted == noted
+      and found.months == records.filter(each => each.times_noted != 0).map(each => each.month)
+  }
+
+  times_alone = records.sum(record => record.times_alone)
+  times_noted = records.sum(record => record.times_noted)
+  if times_noted < minimum or 2 * times_alone < times_noted { return none }
+
+  months = records.filter(record => record.times_noted > 0).map(record => record.month)
+  Solitude { months, times_alone, times_noted }
 }
 
 fn seldom_noted(records: [Record], minimum: Minimum) -> Record? {

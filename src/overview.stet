@@ -150,12 +150,14 @@ pub proof fn agrees_with_each_month(
   require at < months.size
 
   spec roster = register.report_roster(months[at])
-  claim every child in Overview(all, register, months, criteria).children {
-    if child.records[at].standing is some(found) {
-      roster.has(child.name)
-        and every reported in Sociogram(all, roster, months[at], criteria).children {
-          if reported.name == child.name { reported.standing == found }
-        }
+  claim if Overview(all, register, months, criteria) returns span {
+    every child in span.children {
+      if child.records[at].standing is some(found) {
+        roster.has(child.name)
+          and every reported in Sociogram(all, roster, months[at], criteria).children {
+            if reported.name == child.name { reported.standing == found }
+          }
+      }
     }
   }
 }

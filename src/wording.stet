@@ -99,17 +99,15 @@ pub fn remarks(child: History) -> Text {
   found = child.concerns
   var parts = List<Text>()
   if found.is_never_judged { parts.push("never judged") }
-  if not found.without_ties.is_empty() {
-    parts.push("no ties in {found.without_ties.map(month => "{month}").join(", ")}")
-  }
+  if not found.without_ties.is_empty() { parts.push("no ties in {listed(found.without_ties)}") }
 
   if found.last_tied is some(month) {
     noun = if child.last_friends.size == 1 { "tie" } else { "ties" }
     parts.push("last {noun} with {child.last_friends.join(", ")} in {month}")
   }
 
-  if found.often_alone is some(record) {
-    parts.push("alone {record.times_alone} of {record.times_noted} in {record.month}")
+  if found.often_alone is some(total) {
+    parts.push("alone {total.times_alone} of {total.times_noted} in {listed(total.months)}")
   }
 
   if found.seldom_noted is some(record) {
@@ -119,3 +117,5 @@ pub fn remarks(child: History) -> Text {
   if found.last_here is some(month) { parts.push("last here in {month}") }
   parts.join("; ")
 }
+
+fn listed(months: [time.YearMonth]) -> Text { months.map(month => "{month}").join(", ") }

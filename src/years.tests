@@ -89,6 +89,7 @@ test "the usual years have every kind of remark" {
   expect found.any(each => each.is_empty()) and found.any(each => each.is_never_judged)
   expect found.any(each => each.without_ties.size > 2 and each.last_tied is none)
   expect found.any(each => each.without_ties.is_empty() and each.often_alone is not none)
+  expect found.any(each => each.often_alone is some(total) and total.months.size > 2)
   expect found.any(each => each.seldom_noted is not none and each.last_here is not none)
   expect children.any(child => child.last_friends.size == 1)
   expect children.any(child => child.last_friends.size > 1)
