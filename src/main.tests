@@ -1370,3 +1370,25 @@ test "a child who comes seldom is watched if they're often alone in those months
     expect run_on(here, jotted, "--since 2026-09") == CommandResult { stdout }
   })
 }
+
+test "an afternoon that's written as the night is refused, in either file" with scenarios {
+  here = daily(november_week, ["Alder, Birch, Fern (until 12:00)"])
+  afternoon = ["1:00", "1:30", "2:00", "2:30"]
+  jotted = daily(november_week, [
+    "9:30 Alder, Fern / Birch",
+    "1:00 Alder, Birch",
+    "1:30 Alder, Birch",
+    "2:00 Alder, Birch",
+    "2:30 Alder, Birch",
+  ])
+  advice = "is before 6:00, so use the 24-hour clock, as in 13:30"
+  messages = List.filled_by(20, at => {
+    "notes:{at / 4 * 5 + at % 4 + 2}: {afternoon[at % 4]} {advice}"
+  })
+
+  with_tool(() => {
+    expect run_on(here, jotted) == refusal(1, messages.map(message => message[..]))
+    expect run_on("2026-11-02 Alder, Birch, Fern (from 05:59)\n", "2026-11-02 9:30 Alder, Birch\n")
+      == refusal(1, ["here:1: 05:59 {advice}"])
+  })
+}
