@@ -2,10 +2,10 @@
 //
 //     2026-11-02 Alder, Birch, Fern (until 12:00), Moss (from 10:30)
 import time
-import ./entries { Problem }
+import ./entries { Daytime, Problem }
 
 // Both ends are included. An end that's none is the start or the end of the day.
-data Stay { child: Text, arrival: time.TimeOfDay?, departure: time.TimeOfDay? }
+data Stay { child: Text, arrival: Daytime?, departure: Daytime? }
 
 pub type Attendance {
   spellings: Map<Text, Text>,  // From a name's key to the way that it was first written.
@@ -80,7 +80,7 @@ fn Attendance.add(edit self, date: time.Date, written: Stay) {
 pub fn Attendance.find_child(self, name: Str) -> Text? { @spellings.get(entries.name_key(name)) }
 
 // Returns none if no attendance was taken that day.
-pub fn Attendance.present_at(self, date: time.Date, at: time.TimeOfDay) -> List<Text>? {
+pub fn Attendance.present_at(self, date: time.Date, at: Daytime) -> List<Text>? {
   claim (result is none) == not @days.has(date)
   claim if result is some(children) and @days.get(date) is some(stays) {
     every child: Text {

@@ -66,7 +66,10 @@ fn parse_date(word: Str) -> time.Date {
     else fail Problem { message: "expected a date such as 2026-11-02, but found \"{word}\"" }
 }
 
-pub fn parse_time(word: Str) -> time.TimeOfDay {
+// An earlier time is an afternoon on a 12-hour clock, and would count children who had gone home.
+pub type Daytime = time.TimeOfDay where it.hour >= 6
+
+pub fn parse_time(word: Str) -> Daytime {
   time.TimeOfDay.parse(if word.find(':') == 1 { "0{word}" } else { "{word}" })
     else fail Problem { message: "expected a time such as 9:30, but found \"{word}\"" }
 }

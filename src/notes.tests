@@ -74,6 +74,26 @@ test "a note can't be lost in a comment that ends with an unusual line break" {
   expect read("{line_break}2026-11-02 9:00 Alder{line_break}\r\n").size == 1
 }
 
+test "a time is refused just when it's before 6:00, however and wherever it's written" {
+  (hour, width, rest) = (each(0..24), each(1, 2), each(":00", ":59", ":00:00", ":59:59.9999"))
+  at = hour.zero_pad(width) + rest
+  (stay, look) = each(
+    ("Ash", at),
+    ("Ash, Fern (from {at})", "9:30"),
+    ("Ash, Fern (until {at})", "9:30"),
+    ("Ash, Fern (from {at} until 23:59:59.999)", "9:30"),
+    ("Ash, Fern (from 6:00 until {at})", "9:30"),
+  )
+
+  var mistakes = List<entries.Mistake>()
+  _ = parse("\n2026-11-02 {look} Ash", attendance.parse("\n2026-11-02 {stay}")) catch e {
+    mistakes = e.all
+  }
+
+  expect mistakes.map(each => (each.line_number, each.message.contains("24-hour")))
+    == if hour < 6 { [(2, true)] } else { [] }
+}
+
 // The rest of this file compares the reading of both files with a plain model.
 type Kid = ash | birch | clover
 type Hour = Int where 9 <= it <= 12
