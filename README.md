@@ -38,6 +38,11 @@ different minutes use two of their chances, so give every game of one look the s
 
     2026-11-02 9:30 Alder, Birch / Clover, Fern / Moss
 
+### Times
+A time before 6:00 is refused in either file, since it's most likely an afternoon such as `1:30`. So
+a real one that early can't be written. From 6:00 on, a slip can't be told: `6:30` is always the
+morning, and the evening has to be `18:30`.
+
 ## What it shows
 - A pair's **chances** are the observations at which both children were present and at least one of
   the two is named, in company or alone. They're a **tie** if they played together in at least the

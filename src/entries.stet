@@ -70,8 +70,10 @@ fn parse_date(word: Str) -> time.Date {
 pub type Daytime = time.TimeOfDay where it.hour >= 6
 
 pub fn parse_time(word: Str) -> Daytime {
-  time.TimeOfDay.parse(if word.find(':') == 1 { "0{word}" } else { "{word}" })
+  at = time.TimeOfDay.parse(if word.find(':') == 1 { "0{word}" } else { "{word}" })
     else fail Problem { message: "expected a time such as 9:30, but found \"{word}\"" }
+  Daytime.of(at)
+    else fail Problem { message: "{word} is before 6:00, so use the 24-hour clock, as in 13:30" }
 }
 
 // These have a meaning in one file or the other, so in a name they're a sign of a slip.
