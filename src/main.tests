@@ -1392,3 +1392,46 @@ test "an afternoon that's written as the night is refused, in either file" with 
       == refusal(1, ["here:1: 05:59 {advice}"])
   })
 }
+
+test "a child isn't split by how an apostrophe, a hyphen or an i was typed" with scenarios {
+  here = """
+    2026-11-02 D'Arcy, Işık, İpek, Jo-Jo, Zoe, Zoë
+    2026-11-03 D´Arcy, IŞIK, ipek, Jo—Jo, Zoe, Zoë
+    2026-11-04 D`Arcy, ışık, İPEK, Jo−Jo, Zoe, Zoë
+    2026-11-05 D′Arcy, Işık, İpek, Jo‒Jo, Zoe, Zoë
+    2026-11-06 D＇Arcy, IŞIK, ipek, Jo-Jo, Zoe, Zoë
+    2026-11-07 DʻArcy, ışık, İPEK, Jo-Jo, Zoe, Zoë
+    """
+  jotted = """
+    # Checked on 2026-11-09 15:00 (see 2026-11-02)
+    # 2026-11-02 10:30 Zoe / Zoë
+    #2026-11-02 11:30 Zoe / Zoë
+    2026-11-02 9:30 D'Arcy, Jo-Jo / Işık, İpek / Zoe, Zoë
+    2026-11-03 9:30 D´Arcy, Jo—Jo / IŞIK, ipek / Zoe, Zoë
+    2026-11-04 9:30 D`Arcy, Jo−Jo / ışık, İPEK / Zoe, Zoë
+    2026-11-05 9:30 D′Arcy, Jo‒Jo / Işık, İpek / Zoe, Zoë
+    2026-11-06 9:30 D＇Arcy, Jo-Jo / IŞIK, ipek / Zoe, Zoë
+    2026-11-07 9:30 DʻArcy, Jo-Jo / ışık, İPEK / Zoe, Zoë
+    """
+  stdout = """
+    Playmate circles, November 2026
+    6 observations. A tie is a pair who played together in at least 25% of their chances.
+    It takes 5 observations to judge a child or a pair. October has no notes to compare with.
+
+    Children
+      Name    Here  Noted  Ties  Most often with
+      D'Arcy     6      6     1  Jo-Jo, 6 of 6
+      İpek       6      6     1  Işık, 6 of 6
+      Işık       6      6     1  İpek, 6 of 6
+      Jo-Jo      6      6     1  D'Arcy, 6 of 6
+      Zoe        6      6     1  Zoë, 6 of 6
+      Zoë        6      6     1  Zoe, 6 of 6
+
+    Ties
+      D'Arcy and Jo-Jo  6 of 6  100%
+      İpek and Işık     6 of 6  100%
+      Zoe and Zoë       6 of 6  100%
+
+    """
+  with_tool(() => { expect run_on(here, jotted) == CommandResult { stdout } })
+}
