@@ -208,22 +208,27 @@ test "each note is either counted or refused by its line, and chances follow the
 // One way to type a name. Each field chooses among things that a reader would take to be the same.
 type Choice = Int where 0 <= it <= 3
 
+const apostrophes = ["'", "’", "‘", "ʼ", "´", "`", "′", "＇", "ʻ"]
+const hyphens = ["-", "\u{2010}", "\u{2011}", "–", "—", "−", "‒"]
+
 data Typing {
   is_upper: Bool,
   has_separate_accents: Bool,
   space: Choice,
-  apostrophe: Choice,
-  hyphen: Choice,
+  apostrophe: u8,
+  hyphen: u8,
+  letter_i: Choice,
   unseen: Choice,
   unseen_at: u8,
 }
 
 fn Typing.of(self, name: Str) -> Text {
-  cased = if @is_upper { unicode.upper(name) } else { "{name}" }
-  typed = (if @has_separate_accents { unicode.nfd(cased) } else { cased })
+  dotted = unicode.nfd(name).replace("i", ["i", "I", "İ", "ı"][@letter_i])
+  cased = if @is_upper { unicode.upper(dotted) } else { dotted }
+  typed = (if @has_separate_accents { unicode.nfd(cased) } else { unicode.nfc(cased) })
     .replace(" ", [" ", "  ", "\u{a0}", " \u{200b} "][@space])
-    .replace("'", ["'", "’", "‘", "ʼ"][@apostrophe])
-    .replace("-", ["-", "\u{2010}", "\u{2011}", "–"][@hyphen])
+    .replace("'", apostrophes[Int(@apostrophe) % apostrophes.size])
+    .replace("-", hyphens[Int(@hyphen) % hyphens.size])
   var letters = typed.char_list().map(c => "{c}")
   unseen = ["", "\u{ad}", "\u{2060}", "\u{feff}"][@unseen]
   letters.insert(Int(@unseen_at) % (letters.size + 1), unseen)
@@ -234,10 +239,31 @@ test "however their names are typed, each child stays one child, and two stay tw
   in_attendance: Typing,
   in_notes: Typing,
 ) {
-  names: List<Text> = ["Zoé O'Oak-Elm", "Zoe O'Oak-Elm", "Zoé OOak-Elm", "Zoé O'Oak Elm"]
+  names: List<Text> = [
+    "Zoé O'Oak-Elm", "Zoe O'Oak-Elm", "Zoé OOak-Elm", "Zoé O'Oak Elm", "işik", "isik", "îşik",
+    "Thị", "Thi", "Żak", "Zak", "Νίκος", "ΝΙΚΟΣ", "Ştefan", "Ștefan",
+  ]
   (plain, retyped) = (names.join(", "), names.map(name => in_attendance.of(name)).join(", "))
   register = attendance.parse("2026-11-02 {plain}\n2026-11-03 {retyped}")
   expect register.roster([helpers.date("2026-11-01").year_month()]).sorted() == names.sorted()
   expect parse("2026-11-03 9:30 {names.map(name => in_notes.of(name)).join(" / ")}", register)
     == parse("2026-11-03 9:30 {names.join(" / ")}", attendance.parse("2026-11-03 {plain}"))
+}
+
+test "however their names are typed, the children come in the same order" (typings: [Typing; 8]) {
+  names = ["Ah", "Aia", "Aib", "Aj", "O'Ash", "O'Oak", "O-Ash", "OAsh"]
+  typed = List.filled_by(names.size, at => typings[at].of(names[at]))
+  register = attendance.parse("2026-11-02 {typed.reversed().join(", ")}")
+  expect register.roster([helpers.date("2026-11-01").year_month()]).map(name => some(name))
+    == typed.map(name => register.find_child(unicode.words(name).join(" ")))
+}
+
+test "no character in Unicode makes a second child in another case, or with its accents apart" {
+  for code in 0x80..0x20000 {
+    c = Char.of(u32(code)) else continue
+    name = "A{c}a"
+    for retyped in [unicode.upper(name), unicode.lower(name), unicode.nfd(name)] {
+      expect entries.name_key(retyped) == entries.name_key(name)
+    }
+  }
 }
