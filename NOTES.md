@@ -59,8 +59,9 @@ has left.
   processor's soft return, is refused, even in a comment.
 - A byte-order mark is ignored at the start of any line of either file, so files can be joined.
 - A child can be named only once in an observation.
-- Two names are one child if they differ only in case, spacing, invisible characters, or how an
-  accent, an apostrophe or a hyphen was typed. They're shown as the attendance first spells them.
+- Two names are one child if they differ only in the ways that README.md lists, in the amount of
+  space between words, in invisible characters, or in whether an accent was typed as part of its
+  letter. They're shown as the attendance first spells them.
 - Percentages are rounded down, so a pair under the threshold never seems to have reached it.
 - "Most often with" goes by the number of games, and then by the fewer chances.
 - There are at most four rings for children with ties, each for an equal range of counts, so the

@@ -38,6 +38,13 @@ different minutes use two of their chances, so give every game of one look the s
 
     2026-11-02 9:30 Alder, Birch / Clover, Fern / Moss
 
+### Names
+In matching and ordering names, ``‘ ’ ʼ ´ ` ′ ＇ ʻ`` count as an apostrophe, `‐ ‑ – — − ‒` as a hyphen,
+and `I İ ı` as `i`. So `Işık` and `IŞIK` are one child, but so are `Sıla` and `Sila`, and two such
+children need names that differ in another way. Other accents and letters tell names apart, with no
+warning if the attendance has both: `Zoe` and `Zoë`, `Νίκος` and `ΝΙΚΟΣ`, or `Ştefan` and `Ștefan`
+are two children.
+
 ### Times
 A time before 6:00 is refused in either file, since it's most likely an afternoon such as `1:30`. So
 a real one that early can't be written. From 6:00 on, a slip can't be told: `6:30` is always the

@@ -93,13 +93,22 @@ pub fn parse_name(text: Str) -> Text {
 // such as what a phone does to an apostrophe, or an invisible character in pasted text.
 pub fn name_key(name: Str) -> Text {
   var plain = ""
-  for c in name.chars {
+  for c in unicode.fold_full(unicode.nfd(name)).chars {
     match c {
-      '‘' | '’' | 'ʼ' => plain.add("'")
-      '\u{2010}' | '\u{2011}' | '–' => plain.add("-")
+      '‘' | '’' | 'ʼ' | '´' | '`' | '′' | '＇' | 'ʻ' => plain.add("'")
+      '\u{2010}' | '\u{2011}' | '–' | '—' | '−' | '‒' => plain.add("-")
+      // Turkish pairs I with ı and İ with i, so an i is the same with or without its dot.
+      'ı' => plain.add("i")
+      '\u{307}' if ends_with_i(plain) => {}
       else => if not unicode.is_default_ignorable(c) { plain.push_char(c) }
     }
   }
 
   unicode.name_key(unicode.words(plain).join(" "))
+}
+
+// The i may already have other accents.
+fn ends_with_i(text: Str) -> Bool {
+  (letters, _) = unicode.split_suffix_where(text, c => unicode.category(c) == :nonspacing_mark)
+  letters.ends_with("i")
 }
