@@ -1435,3 +1435,19 @@ test "a child isn't split by how an apostrophe, a hyphen or an i was typed" with
     """
   with_tool(() => { expect run_on(here, jotted) == CommandResult { stdout } })
 }
+
+test "a line that was joined onto a comment or a name is refused" with scenarios {
+  with_tool(() => {
+    expect run_on(
+      "2026-11-02 Alder, Birch\n",
+      "2026-11-02 9:30 Alder, Birch\n# done2026-11-02 10:30 Alder / Birch\n",
+    ) == refusal(1, ["notes:2: a note seems to be joined to this comment, so give it its own line"])
+    expect run_on(
+      "2026-11-02 Alder, Birch\n2026-11-03 Alder, Birch 2026-11-04 Alder\n",
+      "2026-11-02 9:30 Alder, Birch\n",
+    )
+      == refusal(1, [
+        "here:2: \"Birch 2026-11-04 Alder\" has a date in it, so two lines may be joined",
+      ])
+  })
+}
