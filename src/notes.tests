@@ -94,6 +94,52 @@ test "a time is refused just when it's before 6:00, however and wherever it's wr
     == if hour < 6 { [(2, true)] } else { [] }
 }
 
+// What an editor may put at the start of a file.
+const file_starts = ["", "\u{feff}"]
+
+fn refused_lines(register: Str, jotted: Str) -> List<Int> {
+  _ = parse(jotted, attendance.parse(register)) catch e {
+    return e.all.map(each => each.line_number)
+  }
+
+  []
+}
+
+test "a note is refused if it's joined onto any line, unless it then looks commented out" {
+  line = each("2026-11-02 9:00 Ash, Elm 2 / Zoë", "# Zoë's (2026-11-02 9:00: see) #2.")
+  last = line.char_list()[..each(1..=line.char_count())].map(c => "{c}").join("")
+  start = each(file_starts)
+  at = each("9:30", "10:30", "10:30:15", "1:30")
+  gap = each(" ", " \t", "\u{a0}")
+  is_comment = last.starts_with("#") and not last.contains("(2026-11-02 9:00")
+  looks_commented_out = is_comment and start == "" and (last.ends_with(" ") or last.ends_with("#"))
+  expect refused_lines("2026-11-02 Ash, Elm 2, Zoë", "\n{last}{start}2026-11-02{gap}{at} Ash")
+    == if looks_commented_out { [] } else { [2] }
+}
+
+test "a day's attendance is refused if it's joined onto another's" {
+  last = each("Ash", "Ash ", "Ash,", "Elm 2", "Zoë", "Ash (until 12:00)")
+  first = each("Ash", "Oak, Fern", "Oak (from 9:00)")
+  expect refused_lines("\n2026-11-02 {last}{each(file_starts)}2026-11-03 {first}", "") == [2]
+}
+
+test "other comments are ignored, and other names can have digits" {
+  comment = each(
+    "#2026-11-02 9:30 Ash",
+    "## 2026-11-02 9:30",
+    "#\t2026-11-02 9:30",
+    "# (2026-11-02)",
+    "# done2026-11-02",
+    "# done2026-11-02 Ash",
+    "# done2026-11-02 9",
+    "# done2026-11-02 25:00",
+    "# done2026-13-02 9:30",
+    "# done2026-11-02, 9:30",
+  )
+  name = each("Ash 2026", "2026-11", "11-02", "1234-56-78")
+  expect refused_lines("{comment}\n2026-11-02 {name}", "{comment}\n2026-11-02 9:30 {name}") == []
+}
+
 // The rest of this file compares the reading of both files with a plain model.
 type Kid = ash | birch | clover
 type Hour = Int where 9 <= it <= 12
