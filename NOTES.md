@@ -22,7 +22,8 @@ has left.
 6. Nobody is left out. Every child who came that month appears once in the report, and once in the
    picture.
 7. A note is never silently dropped or guessed at. One that can't be read, or that disagrees with
-   the attendance, is refused with its line number.
+   the attendance, is refused with its line number. That's within the limits that README.md gives
+   for names, times and joining files.
 8. A child is missing from the overview's "To watch" only if the latest month that judges them shows
    a tie. Being away or unnoted never clears a month with no ties, and never counts as one.
 9. Each number or `?` in the overview's first table and in the chart agrees with that month's own
@@ -58,6 +59,10 @@ has left.
 - A line ends with LF or CR LF. Any other line break between two words, such as a lone CR or a word
   processor's soft return, is refused, even in a comment.
 - A byte-order mark is ignored at the start of any line of either file, so files can be joined.
+- A date in a name or a comment counts only if it's a real one, written as `2026-11-04`. A time in a
+  comment counts even if it's before 6:00, or has something straight after it, as in
+  `# (2026-11-04 9:30)`. A tab or any other blank counts as a space there, but a byte-order mark
+  doesn't.
 - A child can be named only once in an observation.
 - Two names are one child if they differ only in the ways that README.md lists, in the amount of
   space between words, in invisible characters, or in whether an accent was typed as part of its

@@ -50,6 +50,17 @@ A time before 6:00 is refused in either file, since it's most likely an afternoo
 a real one that early can't be written. From 6:00 on, a slip can't be told: `6:30` is always the
 morning, and the evening has to be `18:30`.
 
+### Joining files
+End each file with a line ending before you join them, or its last line runs into the next one's
+first. To catch that, a name that contains a date such as `2026-11-04` is refused. So is a comment in
+which a date and a time follow straight on from anything but a space or `#`, as in
+`# done2026-11-02 10:30 Alder`. If that comment is what you meant, put a space before the date.
+
+Any other comment is ignored, so a line that's joined onto a comment can be lost unnoticed if:
+- the comment ends with a space or `#`
+- it's a line of the attendance, which has no time after its date
+- its own date or time is mistyped.
+
 ## What it shows
 - A pair's **chances** are the observations at which both children were present and at least one of
   the two is named, in company or alone. They're a **tie** if they played together in at least the

@@ -49,6 +49,10 @@ fn read_line(line: Str, handle: fn(time.Date, Str) fails Problem) {
 
   // Only a whole line can be a comment, or a name such as "Child #3" would cut a note short.
   entry = unicode.words(line).join(" ")
+  if entry.starts_with("#") and has_joined_note(entry) {
+    fail Problem { message: "a note seems to be joined to this comment, so give it its own line" }
+  }
+
   if entry.is_empty() or entry.starts_with("#") { return }
 
   (first_word, rest) = entry.cut(' ')
@@ -61,6 +65,34 @@ fn is_other_line_break(c: Char) -> Bool {
   c is '\r' | '\u{b}' | '\u{c}' | '\u{85}' | '\u{2028}' | '\u{2029}'
 }
 
+const date_size = "2026-11-02".size
+
+// If a file has no final line ending, joining another onto it runs two lines together. A date and a
+// time after a space or a # are left alone, as that's how a note is mentioned or commented out.
+fn has_joined_note(comment: Str) -> Bool {
+  words = comment.split(' ').list()
+  for at in 1..words.size {
+    date = words[at - 1].last_bytes(date_size)
+    before = words[at - 1].trim_suffix(date)
+    if before.is_empty() or before.ends_with("#") { continue }
+    if time.Date.parse(date) is not none and starts_with_time(words[at]) { return true }
+  }
+
+  false
+}
+
+fn starts_with_time(word: Str) -> Bool {
+  ["9:30".size, "10:30".size].any(size => time_in(word.first_bytes(size)) is not none)
+}
+
+fn contains_date(text: Str) -> Bool {
+  for end in date_size..=text.size {
+    if time.Date.parse(text.bytes[end - date_size..end]) is not none { return true }
+  }
+
+  false
+}
+
 fn parse_date(word: Str) -> time.Date {
   time.Date.parse(word)
     else fail Problem { message: "expected a date such as 2026-11-02, but found \"{word}\"" }
@@ -70,10 +102,14 @@ fn parse_date(word: Str) -> time.Date {
 pub type Daytime = time.TimeOfDay where it.hour >= 6
 
 pub fn parse_time(word: Str) -> Daytime {
-  at = time.TimeOfDay.parse(if word.find(':') == 1 { "0{word}" } else { "{word}" })
+  at = time_in(word)
     else fail Problem { message: "expected a time such as 9:30, but found \"{word}\"" }
   Daytime.of(at)
     else fail Problem { message: "{word} is before 6:00, so use the 24-hour clock, as in 13:30" }
+}
+
+fn time_in(word: Str) -> time.TimeOfDay? {
+  time.TimeOfDay.parse(if word.find(':') == 1 { "0{word}" } else { "{word}" })
 }
 
 // These have a meaning in one file or the other, so in a name they're a sign of a slip.
@@ -84,6 +120,10 @@ pub fn parse_name(text: Str) -> Text {
   if name_key(name).is_empty() { fail Problem { message: "a name is missing" } }
   if name.find_in(punctuation) is not none or name.char_list().any(c => c.is_unsafe_to_print()) {
     fail Problem { message: "expected a name, but found \"{name}\"" }
+  }
+
+  if contains_date(name) {
+    fail Problem { message: "\"{name}\" has a date in it, so two lines may be joined" }
   }
 
   name
