@@ -48,6 +48,12 @@ echo "2026-10-01 9:00 Teasel, Vetch" >> notes
 for hour in 10 11 12; do echo "2026-10-01 $hour:00 Teasel / Vetch" >> notes; done
 echo "2026-11-01 Teasel (until 7:00)" >> attendance
 
+# Yarrow comes for two looks a month, and is alone at each.
+for month in 01 02 03 04 05 06 07 08 09 10 11 12; do
+  echo "2026-$month-02 Yarrow (until 9:00)" >> attendance
+  for hour in 8 9; do echo "2026-$month-02 $hour:00 Yarrow" >> notes; done
+done
+
 "$PROGRAM" attendance notes --since 2026-01 --svg chart.svg > overview
 
 expect_count overview '^  Child [0-9]*\(  *4\)\{12\}$' 100
@@ -57,6 +63,7 @@ expect_count overview \
 expect_count chart.svg '>Child [0-9]*</text>' 100
 expect_count chart.svg '>Sorrel</text>' 1
 expect_count overview '^  Teasel  alone 3 of 5 in 2026-10; last here in 2026-11$' 1
+expect_count overview '^  Yarrow  never judged; alone 24 of 24 in \(2026-.., \)\{11\}2026-12$' 1
 
 # Vetch has left, and is only in the two tables and the chart's grid.
 expect_count overview '^  Vetch ' 2
