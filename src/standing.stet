@@ -26,8 +26,8 @@ pub fn assess(seen: [Observation], child: Str, roster: [Text], criteria: Criteri
     count == roster.count(other => judge(seen, child, other, criteria) == :tie)
   }
 
-  // Nobody is called isolated for having been away, or while they spend the threshold's share of
-  // their time with one playmate, even if that pair can't be judged yet.
+  // Nobody is called isolated for having been away, or while any pair of theirs is likely to be a
+  // tie, even one that can't be judged yet.
   claim if result == :isolated {
     observation.times_present(seen, child) >= criteria.minimum and every other in roster {
       if other != child and tally(seen, child, other).together > 0 {
