@@ -1,13 +1,7 @@
 # Notes
 
 ## Open questions
-**Should a child who has left come off "To watch" even if they had no ties when last judged, or were
-never judged?** The ticket on children who have left takes them all off. But rule 8 forbids it for
-these two kinds, and the ticket neither names that rule nor has such a child in its cases. So they
-stay, with all their remarks, as in `no ties in 2026-09; last here in 2026-09`, until `--since` is
-later than their last month. The attendance can't tell a move from a long illness, but the teachers
-still have to read past these rows. To take them off too, rule 8 needs an exception for a child who
-has left.
+None.
 
 ## Rules that must always hold
 1. Being away never counts against a friendship. A pair's chances are exactly the observations at
@@ -35,6 +29,8 @@ has left.
     rule 8 keeps them there.
 12. Having left changes only a child's remarks and their place in the chart, and never a cell of the
     tables or the chart.
+13. Discounting a few games with a visitor, or adding months together for the remark on being alone,
+    never takes anybody off "To watch", and never changes a tie.
 
 ## Other rules
 - There's no class list, so every name in the attendance is a child.
@@ -44,10 +40,6 @@ has left.
 - The defaults are a threshold of 25% and 5 observations. The same 5 applies to a pair's chances.
 - A tie is "perhaps new" if the previous month has some observations, but too few to judge the pair,
   as when a child has just joined. It's shown apart from the ties that are known to be new.
-- A well-observed child with no tie is unknown if none of their pairs can be judged. They're also
-  unknown if a pair that can't be judged yet is at the threshold, and its games together are at
-  least the threshold's share of the times that the child is noted. Either way, the pair stays
-  unjudged.
 - A child whose only friend is away stays isolated. Their row in the report names each of last
   month's ties that can't be judged, for any reason, in the order of the Children table. The picture
   doesn't.

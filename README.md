@@ -23,7 +23,7 @@ unreadable file, and with 3 if its output can't be written.
 
 ## The two files
 Both are UTF-8 text, in any order of dates. A line that begins with `#` is a comment. Use made-up
-names. Their case doesn't matter, and they can have spaces, but none of `, / : ( ) #`.
+names. Their case doesn't matter, and they can have spaces, but none of `, / : ( ) #`, and no date.
 
 The **attendance** says who was here each day:
 
@@ -50,10 +50,13 @@ A time before 6:00 is refused in either file, since it's most likely an afternoo
 a real one that early can't be written. From 6:00 on, a slip can't be told: `6:30` is always the
 morning, and the evening has to be `18:30`.
 
+A time may have seconds, but times that are seconds apart are separate observations. If an app
+stamps each game as it's typed, one look becomes several, so give them all the same time.
+
 ### Joining files
 End each file with a line ending before you join them, or its last line runs into the next one's
-first. To catch that, a name that contains a date such as `2026-11-04` is refused. So is a comment in
-which a date and a time follow straight on from anything but a space or `#`, as in
+first. To catch that, a name that contains a date such as `2026-11-04` is refused. So is a comment
+in which a date and a time follow straight on from anything but a space or `#`, as in
 `# done2026-11-02 10:30 Alder`. If that comment is what you meant, put a space before the date.
 
 Any other comment is ignored, so a line that's joined onto a comment can be lost unnoticed if:
@@ -93,9 +96,12 @@ minimum" is `--min-observations`.
 | no ties in 2026-09, 2027-01 | The latest month that judges them shows no ties. It lists each such month since their last tie. |
 | last tie with Clover in 2026-08 | They had a tie before those months. It names all that they had then. |
 | alone 18 of 27 in 2026-11 | In the latest month in which they're noted at least the minimum, they're alone at least half the time. |
-| alone 12 of 12 in 2026-10, 2026-12 | The same is true of the months after that one together, or of all the months if there's no such one: they're noted at least the minimum, and alone at least half the time. It lists those that note them, and takes the place of the remark above. |
+| alone 8 of 8 in 2026-10, 2026-12 | In all the months after that one together, or in all the months if there's none, they're noted at least the minimum, and alone at least half the time. It lists the months that note them, and replaces the remark above. |
 | noted 3 of 40 in 2026-11 | In the latest month in which they're here for at least the minimum, they're noted less than that. |
 | last here in 2026-10 | They have another remark, and didn't come in the last month. |
+
+The last month counts however little of it has gone by, so its first few days can clear a remark
+that stood for a whole term. To avoid that, give the last full month as `--month`.
 
 A child **has left** if they're in the attendance of neither of the overview's last two months,
 which are the last two columns of its tables. One day in either is enough to count as coming, even
@@ -132,8 +138,8 @@ cover reading the files, printing or drawing the answers, or a run that panics o
   at any threshold.
 - A child who is named in too few observations is unknown.
 - A child has "no ties" exactly when at least one of their pairs can be judged, none is a tie, and
-  no other both is at the threshold and has that share of the times that the child is noted. So a
-  few games with visitors never make such a child unknown.
+  no unjudged pair reaches the threshold both of its chances and of the times that the child is
+  noted.
 - Every pair in a group is a tie. Eight different groups are picked for the picture, or all of them
   if there are fewer.
 - A tie is called "new" exactly when the previous month shows that it wasn't one, and "perhaps new"
@@ -151,7 +157,7 @@ cover reading the files, printing or drawing the answers, or a run that panics o
   unknown as that is. It counts the times that they were alone.
 - A child who has left has no remarks if the latest month that judges them shows a tie. For every
   other child, each remark applies exactly as the table above says, with those months, friends and
-  counts.
+  counts. Adding months together never costs a child the remark on being alone.
 - A child is left off "To watch" only if the latest month that judges them shows a tie. A month in
   which they're away or unknown never clears a month with no ties, and never counts as one.
 - "To watch" has each child with a remark once, with the most months without ties first. The chart's
@@ -169,7 +175,8 @@ cover reading the files, printing or drawing the answers, or a run that panics o
 - The chart, which is read back and compared with the printed overview: its rows, shades and key,
   and that no text overlaps or leaves the page, with up to 40 children and 12 months.
 - Reading the two files, telling which names are the same child, and refusing each bad line by its
-  number. This is compared with a plain model, as are a month's answers.
+  number. This is compared with a plain model, as are a month's answers. Times before 6:00, retyped
+  names and joined lines are each tried in many forms.
 - That a month also includes the children who came only in the previous one, and has nobody else and
   nobody twice. So it's only tested that a friend who was away all month is named.
 - That the command uses the months and options that it was given, and never saves over an input.
