@@ -13,36 +13,23 @@ None.
 4. A tie is called new only if the previous month had enough observations to show that it wasn't
    one then.
 5. A child with more ties is never farther from the center than a child with fewer.
-6. Nobody is left out. Every child who came that month appears once in the report, and once in the
-   picture.
+6. Nobody is left out. Every child who came in a month appears once in its report, and once in its
+   picture. Every child who came in an overview's months appears once in each of its tables, and
+   once in its chart.
 7. A note is never silently dropped or guessed at. One that can't be read, or that disagrees with
    the attendance, is refused with its line number. That's within the limits that README.md gives
    for names, times and joining files.
-8. A child is missing from the overview's "To watch" only if the latest month that judges them shows
-   a tie. Being away or unnoted never clears a month with no ties, and never counts as one.
+8. A child is missing from "To watch" only if the latest month that judges them shows a tie. Being
+   away or unnoted never clears a month with no ties, and never counts as one. A child has every
+   remark that their months call for, unless they have such a tie and came in neither of the
+   overview's last two months. Then they have none, which changes their place in the chart, but
+   never a cell of the tables or the chart.
 9. Each number or `?` in the overview's first table and in the chart agrees with that month's own
    report, under the same options.
-10. Every child who came in an overview's months appears once in each of its tables, and once in the
-    chart.
-11. A child who came in either of an overview's last two months, even for a day, has every remark
-    that their months call for. A child who came in neither has left, and is off "To watch" unless
-    rule 8 keeps them there.
-12. Having left changes only a child's remarks and their place in the chart, and never a cell of the
-    tables or the chart.
-13. Discounting a few games with a visitor, or adding months together for the remark on being alone,
-    never takes anybody off "To watch", and never changes a tie.
 
 ## Other rules
-- There's no class list, so every name in the attendance is a child.
-- The report lists every group, however many there are.
-- A child's observations are the ones that name them, in company or alone. A child who was here all
-  month, but whom nobody wrote down, is unknown.
-- The defaults are a threshold of 25% and 5 observations. The same 5 applies to a pair's chances.
-- A tie is "perhaps new" if the previous month has some observations, but too few to judge the pair,
-  as when a child has just joined. It's shown apart from the ties that are known to be new.
-- A child whose only friend is away stays isolated. Their row in the report names each of last
-  month's ties that can't be judged, for any reason, in the order of the Children table. The picture
-  doesn't.
+- A child whose only friend is away has no ties that month, in an overview too. The report names the
+  ties that can't be judged in the order of its Children table. The picture doesn't name them.
 - A child who came in the previous month, but not in this one, is listed as unknown.
 - A month with attendance but no notes can be shown. One with no attendance is refused.
 - The previous month is the calendar one, judged by the same options. An older one never stands in.
@@ -56,9 +43,9 @@ None.
   `# (2026-11-04 9:30)`. A tab or any other blank counts as a space there, but a byte-order mark
   doesn't.
 - A child can be named only once in an observation.
-- Two names are one child if they differ only in the ways that README.md lists, in the amount of
-  space between words, in invisible characters, or in whether an accent was typed as part of its
-  letter. They're shown as the attendance first spells them.
+- Names also match if they differ in the amount of space between words, in invisible characters, or
+  in whether an accent was typed as part of its letter. They're shown as the attendance first spells
+  them.
 - Percentages are rounded down, so a pair under the threshold never seems to have reached it.
 - "Most often with" goes by the number of games, and then by the fewer chances.
 - There are at most four rings for children with ties, each for an equal range of counts, so the
@@ -66,11 +53,11 @@ None.
 - No line or outline shows through or over a ring's label. It passes behind a small patch.
 - Of more than eight groups, the picture picks those that take in the most children not yet
   outlined. An outline may have a hole, or come in pieces, to leave out a child.
+- A tie that's only perhaps new is dashed, to tell it from those that are known to be new.
 - The same files and options always give the same picture.
 - `--svg` replaces an existing file, unless it's one of the two inputs.
 - An overview knows nothing of the months before `--since`. A child who came only then has no row,
   and a tie from then is never a "last tie".
-- A month in which a child's only friend was away counts as one with no ties, as in its own report.
 - A `--since` after the last month is refused only once the options, the files, the month and the
   name of the picture have passed. Whether the picture could be saved isn't tried.
 - The chart's shades run up to the most ties in that chart, or to 2, so they can differ between
