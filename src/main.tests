@@ -1,38 +1,24 @@
 // These tests run the real main on a simulated machine.
 import server/scenarios { CommandResult, run_command, start_command }
+import ./command {
+  daily, november_week, october_week, refusal, run_on, usual_attendance, usual_notes, with_files,
+}
 import ./drawing { Drawing }
 import ./helpers
 import ./svg
 import ./years
 
-const attendance_text = """
-  2026-10-29 Alder, Birch, Clover, Moss, Wren
-  2026-11-02 Alder, Birch, Clover, Fern (until 10:00), Moss, Wren
-  # Birch has a cold.
-  2026-11-03 Alder, Clover, Moss, Wren
-  """
+const ten_children = "Alder, Birch, Clover, Dove, Elm, Fern, Hazel, Ivy, Lark, Moss"
 
-const notes_text = """
-  2026-10-29 9:30 Alder, Birch / Clover, Moss
-  2026-10-29 11:00 Alder, Birch / Clover, Moss
-  2026-11-02 9:30 Alder, Birch, Clover / Fern / Moss
-  2026-11-02 11:00 Alder, Birch / Clover / Moss
-  2026-11-03 9:30 Alder, Clover / Moss
-  2026-11-03 11:00 Alder, Moss / Clover
-  """
+const autumn = "2026-10-05 Alder, Birch\n2026-11-05 Alder, Birch\n2026-12-05 Alder, Birch\n"
+const autumn_notes = "2026-10-05 9:00 Alder, Birch\n2026-11-05 9:00 Alder, Birch\n"
 
-fn with_tool(scene: fn()) {
-  files = [("here", attendance_text), ("notes", notes_text), ("empty", "")]
-  scenarios.run(main, autostart: false, files: files.map(x => (x.0, x.1.bytes)), scene)
-}
-
-fn refusal(exit_code: u8, messages: [Str]) -> CommandResult {
-  CommandResult { exit_code, stderr: messages.map(message => "playmates: {message}\n").join("") }
-}
+const sample_attendance: Str = embed "../sample/attendance.txt"
+const sample_notes: Str = embed "../sample/notes.txt"
 
 test "reports on the latest month" with scenarios {
-  with_tool(() => {
-    expect run_command("here notes --threshold 50 --min-observations 2") == CommandResult {
+  expect run_on(usual_attendance, usual_notes, "--threshold 50 --min-observations 2")
+    == CommandResult {
       stdout: """
         Playmate circles, November 2026
         4 observations. A tie is a pair who played together in at least 50% of their chances.
@@ -67,13 +53,12 @@ test "reports on the latest month" with scenarios {
 
         """,
     }
-  })
 }
 
 test "the order of the lines makes no difference to the report or the picture" with scenarios {
-  with_tool(() => {
-    scenarios.write_file("here2", attendance_text.lines().reversed().join("\n"))
-    scenarios.write_file("notes2", notes_text.lines().reversed().join("\n"))
+  with_files(usual_attendance, usual_notes, () => {
+    scenarios.write_file("here2", usual_attendance.lines().reversed().join("\n"))
+    scenarios.write_file("notes2", usual_notes.lines().reversed().join("\n"))
     expect run_command("here2 notes2 --min-observations 2 --svg second.svg")
       == run_command("here notes --min-observations 2 --svg first.svg")
     expect scenarios.read_file("first.svg") is some(first)
@@ -82,37 +67,31 @@ test "the order of the lines makes no difference to the report or the picture" w
 }
 
 test "an earlier month can be chosen" with scenarios {
-  with_tool(() => {
-    printed = run_command("here notes --month 2026-10 --min-observations 2").stdout
-    expect printed.starts_with("Playmate circles, October 2026\n2 observations.")
-    expect printed.contains("September has no notes to compare with.")
-      and not printed.contains("new")
-    expect printed.contains("Clover and Moss  2 of 2  100%") and not printed.contains("Fern")
-  })
+  printed = run_on(usual_attendance, usual_notes, "--month 2026-10 --min-observations 2").stdout
+  expect printed.starts_with("Playmate circles, October 2026\n2 observations.")
+  expect printed.contains("September has no notes to compare with.") and not printed.contains("new")
+  expect printed.contains("Clover and Moss  2 of 2  100%") and not printed.contains("Fern")
 }
 
 test "a month with attendance and no notes has only unknown children" with scenarios {
-  with_tool(() => {
-    printed = run_command("here empty --month 2026-11").stdout
-    expect printed.count("not here for any observation") == 6 and not printed.contains("No ties")
-  })
+  printed = run_on(usual_attendance, "", "--month 2026-11").stdout
+  expect printed.count("not here for any observation") == 6 and not printed.contains("No ties")
 }
 
 test "a child who has been away all month isn't forgotten" with scenarios {
-  with_tool(() => {
-    scenarios.write_file("here", "2026-11-30 Ash\n2026-12-01 Birch, Fern\n2027-01-04 Fern")
-    printed = run_command("here empty --month 2027-01").stdout
-    expect printed.contains("Birch  not here for any observation") and not printed.contains("Ash")
-  })
+  here = "2026-11-30 Ash\n2026-12-01 Birch, Fern\n2027-01-04 Fern"
+  printed = run_on(here, "", "--month 2027-01").stdout
+  expect printed.contains("Birch  not here for any observation") and not printed.contains("Ash")
 }
 
 test "mistakes are reported with their file and line" with scenarios {
-  with_tool(() => {
+  with_files(usual_attendance, usual_notes, () => {
     scenarios.write_file("slips", "2026-11-02 9:30 Aldre\n\n2026-11-03 9:30 Birch\n")
     expect run_command("here slips") == refusal(1, [
       "slips:1: nobody in the attendance is called Aldre",
       "slips:3: the attendance doesn't have Birch here at that time",
     ])
+    scenarios.write_file("empty", "")
     expect run_command("here empty") == refusal(1, ["the notes have no observations"])
     expect run_command("here notes --month 2026-12")
       == refusal(1, ["the attendance has no days in 2026-12"])
@@ -121,7 +100,7 @@ test "mistakes are reported with their file and line" with scenarios {
 }
 
 test "a note in another encoding is refused with its line number" with scenarios {
-  with_tool(() => {
+  with_files(usual_attendance, usual_notes, () => {
     zoe_in_latin_1: List<u8> = ['Z', 'o', 0xe9]
     scenarios.write_file("old", concat(["2026-11-02 9:30 Alder\n2026-11-03 9:30 ", zoe_in_latin_1]))
     expect run_command("here old") == refusal(1, ["old:2: this line isn't UTF-8 text"])
@@ -129,19 +108,16 @@ test "a note in another encoding is refused with its line number" with scenarios
 }
 
 test "saves the picture, but never over one of the inputs" with scenarios {
-  with_tool(() => {
+  with_files(usual_attendance, usual_notes, () => {
     expect run_command("here notes --svg out.svg") == run_command("here notes")
     expect (scenarios.read_file("out.svg") else "").ends_with("</svg>\n")
     expect run_command("here notes --svg ./notes")
       == refusal(2, ["the picture would overwrite notes"])
     expect run_command("here notes --svg here") == refusal(2, ["the picture would overwrite here"])
-    expect scenarios.read_file("notes") == notes_text
+    expect scenarios.read_file("notes") == usual_notes
     expect run_command("here notes --svg lost/out.svg").exit_code == 3
   })
 }
-
-const sample_attendance: Str = embed "../sample/attendance.txt"
-const sample_notes: Str = embed "../sample/notes.txt"
 
 // The tests of the picture and the report start from the findings, so this joins them to the
 // command.
@@ -157,9 +133,7 @@ test "the picture and the report both show the findings that the options ask for
   findings =
     Sociogram(notes.parse(sample_notes, register), roster, month, Criteria { threshold, minimum })
 
-  with_tool(() => {
-    scenarios.write_file("here", sample_attendance)
-    scenarios.write_file("notes", sample_notes)
+  with_files(sample_attendance, sample_notes, () => {
     scenarios.write_file("out.svg", "An older and longer picture. ".repeat(5000))
     expect run_command("here notes --svg out.svg {options}")
       == CommandResult { stdout: report.write(findings) }
@@ -169,30 +143,15 @@ test "the picture and the report both show the findings that the options ask for
 
 test "options outside their ranges are refused" with scenarios {
   option = each("--threshold 0", "--threshold 101", "--min-observations 0", "--month 2026-13")
-  with_tool(() => { expect run_command("here notes {option}").exit_code == 2 })
+  expect run_on(usual_attendance, usual_notes, option).exit_code == 2
 }
 
 test "a reader that goes away ends the tool with 141" with scenarios {
-  with_tool(() => {
+  with_files(usual_attendance, usual_notes, () => {
     process = start_command("here notes")
     process.close_output()
     expect process.wait_for_exit(1m) == 141
   })
-}
-
-const october_week = ["2026-10-05", "2026-10-06", "2026-10-07", "2026-10-08", "2026-10-09"]
-const november_week = ["2026-11-02", "2026-11-03", "2026-11-04", "2026-11-05", "2026-11-06"]
-const ten_children = "Alder, Birch, Clover, Dove, Elm, Fern, Hazel, Ivy, Lark, Moss"
-
-// The same lines for each of these dates.
-fn daily(dates: [Str], lines: [Str]) -> Text {
-  dates.flat_map(date => lines.map(line => "{date} {line}\n")).join("")
-}
-
-fn run_on(here: Str, jotted: Str, options: Str = "") -> CommandResult {
-  scenarios.write_file("here", here)
-  scenarios.write_file("notes", jotted)
-  run_command("here notes {options}")
 }
 
 test "friends who are jotted down one game at a time are ties" with scenarios {
@@ -227,7 +186,7 @@ test "friends who are jotted down one game at a time are ties" with scenarios {
       Lark and Moss    5 of 5  100%
 
     """
-  with_tool(() => { expect run_on(here, jotted) == CommandResult { stdout } })
+  expect run_on(here, jotted) == CommandResult { stdout }
 }
 
 test "old friends aren't new because others were noted more often last month" with scenarios {
@@ -254,7 +213,7 @@ test "old friends aren't new because others were noted more often last month" wi
       Clover and Dove  5 of 5  100%
 
     """
-  with_tool(() => { expect run_on(here, jotted) == CommandResult { stdout } })
+  expect run_on(here, jotted) == CommandResult { stdout }
 }
 
 test "a note on either child is a chance for the pair, if both are here" with scenarios {
@@ -288,9 +247,7 @@ test "a note on either child is a chance for the pair, if both are here" with sc
       Alder and Birch  1 of 4  25%
 
     """
-  with_tool(() => {
-    expect run_on(here, jotted, "--min-observations 2") == CommandResult { stdout }
-  })
+  expect run_on(here, jotted, "--min-observations 2") == CommandResult { stdout }
 }
 
 test "a note on another child doesn't give a pair enough chances to be judged" with scenarios {
@@ -320,9 +277,7 @@ test "a note on another child doesn't give a pair enough chances to be judged" w
       Alder and Birch  2 of 4  50%
 
     """
-  with_tool(() => {
-    expect run_on(here, jotted, "--min-observations 2") == CommandResult { stdout }
-  })
+  expect run_on(here, jotted, "--min-observations 2") == CommandResult { stdout }
 }
 
 test "a child with no ties is shown with last month's ties that can't be judged" with scenarios {
@@ -361,7 +316,7 @@ test "a child with no ties is shown with last month's ties that can't be judged"
       Alder and Birch  5 of 5  100%
 
     """
-  with_tool(() => { expect run_on(here, jotted) == CommandResult { stdout } })
+  expect run_on(here, jotted) == CommandResult { stdout }
 }
 
 test "two teachers' files can be joined, though each began with a byte-order mark" with scenarios {
@@ -382,9 +337,7 @@ test "two teachers' files can be joined, though each began with a byte-order mar
       Alder and Birch  2 of 2  100%
 
     """
-  with_tool(() => {
-    expect run_on(here, jotted, "--min-observations 2") == CommandResult { stdout }
-  })
+  expect run_on(here, jotted, "--min-observations 2") == CommandResult { stdout }
 }
 
 test "the line from Clover to Elm doesn't strike through the inner ring's label" with scenarios {
@@ -449,8 +402,8 @@ test "the line from Clover to Elm doesn't strike through the inner ring's label"
       Lark and Moss     2 of 5  40%
 
     """
-  with_tool(() => {
-    expect run_on(here, jotted, "--svg out.svg") == CommandResult { stdout }
+  with_files(here, jotted, () => {
+    expect run_command("here notes --svg out.svg") == CommandResult { stdout }
     page = svg.read(scenarios.read_file("out.svg") else "")
     label = page.labels.first_where(each => each.text == "7–8 ties") else panic("it has no label")
     expect page.lines_through(label).map(line => line.style.get("title")) == []
@@ -475,8 +428,8 @@ test "a tie is perhaps new after a month with too few observations to judge anyo
       Alder and Birch  5 of 5  100%  perhaps new (too few observations in October)
 
     """
-  with_tool(() => {
-    expect run_on(here, jotted, "--svg out.svg") == CommandResult { stdout }
+  with_files(here, jotted, () => {
+    expect run_command("here notes --svg out.svg") == CommandResult { stdout }
     shown = Drawing(scenarios.read_file("out.svg") else "")
     [line] = shown.ties() else panic("there's one tie")
     expect shown.meanings_of(line) == ["Perhaps new"]
@@ -522,17 +475,12 @@ test "an overview has the months in its span that have attendance, and who came 
       Clover   1 of 1        -        -
 
     """
-  with_tool(() => {
-    expect run_on(here, jotted, "--since 2026-09 --min-observations 1") == CommandResult { stdout }
-  })
+  expect run_on(here, jotted, "--since 2026-09 --min-observations 1") == CommandResult { stdout }
 }
 
-const autumn = "2026-10-05 Alder, Birch\n2026-11-05 Alder, Birch\n2026-12-05 Alder, Birch\n"
-const autumn_notes = "2026-10-05 9:00 Alder, Birch\n2026-11-05 9:00 Alder, Birch\n"
-
 test "a --since after the last month is refused, and nothing is printed or saved" with scenarios {
-  with_tool(() => {
-    expect run_on(autumn, autumn_notes, "--since 2026-12")
+  with_files(autumn, autumn_notes, () => {
+    expect run_command("here notes --since 2026-12")
       == refusal(2, ["--since 2026-12 is later than the last month, 2026-11"])
     expect run_command("here notes --since 2026-11 --month 2026-10 --svg out.svg")
       == refusal(2, ["--since 2026-11 is later than the last month, 2026-10"])
@@ -543,24 +491,23 @@ test "a --since after the last month is refused, and nothing is printed or saved
 
 test "whatever is refused without --since is refused first with it" with scenarios {
   since = each("--since 2026-10", "--since 2030-01")
-  with_tool(() => {
-    expect run_on(autumn, autumn_notes, "{since} --month 2027-01")
+  with_files(autumn, autumn_notes, () => {
+    expect run_command("here notes {since} --month 2027-01")
       == refusal(1, ["the attendance has no days in 2027-01"])
-    expect run_command("here empty {since}") == refusal(1, ["the notes have no observations"])
     expect run_command("here lost {since}") == refusal(2, ["lost: no such file or folder"])
     expect run_command("here notes {since} --svg notes")
       == refusal(2, ["the picture would overwrite notes"])
-    expect run_on(autumn, "2026-10-05 9:00 Aldre", since)
-      == refusal(1, ["notes:1: nobody in the attendance is called Aldre"])
   })
+
+  expect run_on(autumn, "", since) == refusal(1, ["the notes have no observations"])
+  expect run_on(autumn, "2026-10-05 9:00 Aldre", since)
+    == refusal(1, ["notes:1: nobody in the attendance is called Aldre"])
 }
 
 test "children on separate lines of one observation are each alone" with scenarios {
   jotted = "2026-10-05 9:00 Alder\n2026-10-05 9:00 Birch\n2026-10-05 10:00 Alder, Birch"
-  with_tool(() => {
-    printed = run_on(autumn, jotted, "--since 2026-10").stdout
-    expect printed.ends_with("  Alder   1 of 2\n  Birch   1 of 2\n")
-  })
+  printed = run_on(autumn, jotted, "--since 2026-10").stdout
+  expect printed.ends_with("  Alder   1 of 2\n  Birch   1 of 2\n")
 }
 
 test "an overview says whom to watch, though they're unknown in the last month" with scenarios {
@@ -617,9 +564,7 @@ test "an overview says whom to watch, though they're unknown in the last month" 
       Wren     1 of 1   0 of 1   2 of 2
 
     """
-  with_tool(() => {
-    expect run_on(here, jotted, "--since 2026-09") == CommandResult { stdout }
-  })
+  expect run_on(here, jotted, "--since 2026-09") == CommandResult { stdout }
 }
 
 test "months that don't judge a child neither clear nor add to their months with no ties"
@@ -664,9 +609,7 @@ test "months that don't judge a child neither clear nor add to their months with
       Moss    0 of 2   2 of 2        -   0 of 0   2 of 2   0 of 1
 
     """
-  with_tool(() => {
-    expect run_on(here, jotted, "--since 2026-08 --min-observations 2") == CommandResult { stdout }
-  })
+  expect run_on(here, jotted, "--since 2026-08 --min-observations 2") == CommandResult { stdout }
 }
 
 test "the children with the most months without ties come first, even if they missed the last"
@@ -713,9 +656,7 @@ test "the children with the most months without ties come first, even if they mi
       Hazel   2 of 2   0 of 2   0 of 2
 
     """
-  with_tool(() => {
-    expect run_on(here, jotted, "--since 2026-09 --min-observations 2") == CommandResult { stdout }
-  })
+  expect run_on(here, jotted, "--since 2026-09 --min-observations 2") == CommandResult { stdout }
 }
 
 test "a child with ties is watched if they're often alone or seldom noted" with scenarios {
@@ -760,9 +701,7 @@ test "a child with ties is watched if they're often alone or seldom noted" with 
       Fern     0 of 4   1 of 3
 
     """
-  with_tool(() => {
-    expect run_on(here, jotted, "--since 2026-10 --min-observations 3") == CommandResult { stdout }
-  })
+  expect run_on(here, jotted, "--since 2026-10 --min-observations 3") == CommandResult { stdout }
 }
 
 test "an overview of one month names it twice" with scenarios {
@@ -802,9 +741,7 @@ test "an overview of one month names it twice" with scenarios {
       Wren    1 of 1
 
     """
-  with_tool(() => {
-    expect run_on(here, jotted, "--since 2026-10 --min-observations 2") == CommandResult { stdout }
-  })
+  expect run_on(here, jotted, "--since 2026-10 --min-observations 2") == CommandResult { stdout }
 }
 
 test "an overview ends at --month, and has no list if nobody is to be watched" with scenarios {
@@ -843,13 +780,11 @@ test "an overview ends at --month, and has no list if nobody is to be watched" w
       Clover   0 of 2   0 of 2
 
     """
-  with_tool(() => {
-    expect run_on(
-      here,
-      jotted,
-      "--since 2026-10 --month 2026-12 --threshold 50 --min-observations 2 --svg chart.svg",
-    ) == CommandResult { stdout }
-  })
+  expect run_on(
+    here,
+    jotted,
+    "--since 2026-10 --month 2026-12 --threshold 50 --min-observations 2 --svg chart.svg",
+  ) == CommandResult { stdout }
 }
 
 test "with --since, the chart is saved in place of the rings, under the same options"
@@ -858,8 +793,8 @@ test "with --since, the chart is saved in place of the rings, under the same opt
   (here, jotted) = year.files()
   options = "--since {year.since} --month {year.last} --threshold {year.criteria.threshold}"
     + " --min-observations {year.criteria.minimum}"
-  with_tool(() => {
-    expect run_on(here, jotted, "{options} --svg out.svg")
+  with_files(here, jotted, () => {
+    expect run_command("here notes {options} --svg out.svg")
       == CommandResult { stdout: report.write_overview(year.overview()) }
     expect scenarios.read_file("out.svg") == chart.draw(year.overview())
 
@@ -910,10 +845,8 @@ test "a child who came in neither of the last two months is off the list to watc
       Moss     0 of 2   2 of 2   2 of 2   2 of 2
 
     """
-  with_tool(() => {
-    expect run_on(alder_leaves, alder_leaves_notes, "--since 2026-09 --min-observations 2")
-      == CommandResult { stdout }
-  })
+  expect run_on(alder_leaves, alder_leaves_notes, "--since 2026-09 --min-observations 2")
+    == CommandResult { stdout }
 }
 
 test "a child who missed only the last month hasn't left" with scenarios {
@@ -941,13 +874,11 @@ test "a child who missed only the last month hasn't left" with scenarios {
       Moss     0 of 2   2 of 2   2 of 2
 
     """
-  with_tool(() => {
-    expect run_on(
-      alder_leaves,
-      alder_leaves_notes,
-      "--since 2026-09 --month 2026-11 --min-observations 2",
-    ) == CommandResult { stdout }
-  })
+  expect run_on(
+    alder_leaves,
+    alder_leaves_notes,
+    "--since 2026-09 --month 2026-11 --min-observations 2",
+  ) == CommandResult { stdout }
 }
 
 test "there's no list if the only child on it has left" with scenarios {
@@ -991,9 +922,7 @@ test "there's no list if the only child on it has left" with scenarios {
       Wren     3 of 5        -        -
 
     """
-  with_tool(() => {
-    expect run_on(here, jotted, "--since 2026-09 --svg chart.svg") == CommandResult { stdout }
-  })
+  expect run_on(here, jotted, "--since 2026-09 --svg chart.svg") == CommandResult { stdout }
 }
 
 test "a month with no attendance isn't one of the last two" with scenarios {
@@ -1033,9 +962,7 @@ test "a month with no attendance isn't one of the last two" with scenarios {
       Wren     1 of 2        -        -
 
     """
-  with_tool(() => {
-    expect run_on(here, jotted, "--since 2027-04 --min-observations 2") == CommandResult { stdout }
-  })
+  expect run_on(here, jotted, "--since 2027-04 --min-observations 2") == CommandResult { stdout }
 }
 
 const two_return = """
@@ -1082,13 +1009,11 @@ test "one unnoted day counts as coming, but a day after the last month doesn't" 
       Wren     1 of 2        -        -        -
 
     """
-  with_tool(() => {
-    expect run_on(
-      two_return,
-      two_return_notes,
-      "--since 2026-09 --month 2026-12 --min-observations 2",
-    ) == CommandResult { stdout }
-  })
+  expect run_on(
+    two_return,
+    two_return_notes,
+    "--since 2026-09 --month 2026-12 --min-observations 2",
+  ) == CommandResult { stdout }
 }
 
 test "a child who comes back is listed with their earlier months" with scenarios {
@@ -1116,10 +1041,8 @@ test "a child who comes back is listed with their earlier months" with scenarios
       Wren     1 of 2        -        -        -   0 of 1
 
     """
-  with_tool(() => {
-    expect run_on(two_return, two_return_notes, "--since 2026-09 --min-observations 2")
-      == CommandResult { stdout }
-  })
+  expect run_on(two_return, two_return_notes, "--since 2026-09 --min-observations 2")
+    == CommandResult { stdout }
 }
 
 test "a remark may still name a child who has left" with scenarios {
@@ -1159,10 +1082,8 @@ test "a remark may still name a child who has left" with scenarios {
       Moss     1 of 2   2 of 2   2 of 2
 
     """
-  with_tool(() => {
-    expect run_on(here, jotted, "--since 2026-09 --min-observations 2 --svg chart.svg")
-      == CommandResult { stdout }
-  })
+  expect run_on(here, jotted, "--since 2026-09 --min-observations 2 --svg chart.svg")
+    == CommandResult { stdout }
 }
 
 test "a child who has left stays on the list if they last had no ties, or were never judged"
@@ -1179,15 +1100,13 @@ test "a child who has left stays on the list if they last had no ties, or were n
     2026-09-07 9:00 Alder, Birch, Wren / Ivy / Moss
     2026-09-07 10:00 Alder, Birch / Moss / Wren
     """
-  with_tool(() => {
-    printed = run_on(here, jotted, "--since 2026-08 --month 2026-11 --min-observations 2").stdout
+  printed = run_on(here, jotted, "--since 2026-08 --month 2026-11 --min-observations 2").stdout
 
-    // Wren was often alone, and has left too, but had found a tie by then.
-    expect helpers.rows_under(printed, "To watch") == [
-      "Moss | no ties in 2026-09; last tie with Alder in 2026-08; alone 2 of 2 in 2026-09; last here in 2026-09",
-      "Ivy | never judged; noted 1 of 2 in 2026-09; last here in 2026-09",
-    ]
-  })
+  // Wren was often alone, and has left too, but had found a tie by then.
+  expect helpers.rows_under(printed, "To watch") == [
+    "Moss | no ties in 2026-09; last tie with Alder in 2026-08; alone 2 of 2 in 2026-09; last here in 2026-09",
+    "Ivy | never judged; noted 1 of 2 in 2026-09; last here in 2026-09",
+  ]
 }
 
 test "one game with a visitor doesn't hide a child with no ties" with scenarios {
@@ -1248,9 +1167,7 @@ test "one game with a visitor doesn't hide a child with no ties" with scenarios 
       Moss     0 of 5  0 of 12
 
     """
-  with_tool(() => {
-    expect run_on(here, jotted, "--since 2026-09") == CommandResult { stdout }
-  })
+  expect run_on(here, jotted, "--since 2026-09") == CommandResult { stdout }
 }
 
 test "at 25%, a visitor in 2 of a child's 8 games leaves them unknown, but not in 2 of 9"
@@ -1296,8 +1213,8 @@ test "at 25%, a visitor in 2 of a child's 8 games leaves them unknown, but not i
       Alder and Birch  9 of 9  100%
 
     """
-  with_tool(() => {
-    expect run_on(here, jotted, "--svg out.svg") == CommandResult { stdout }
+  with_files(here, jotted, () => {
+    expect run_command("here notes --svg out.svg") == CommandResult { stdout }
     shown = Drawing(scenarios.read_file("out.svg") else "")
     expect Map.of(shown.discs, disc => (disc.name, shown.ring_under(disc)?.label else ""))
       == Map.of_pairs([("Alder", "1 tie"), ("Birch", "1 tie"), ("Moss", "no ties")])
@@ -1366,9 +1283,7 @@ test "a child who comes seldom is watched if they're often alone in those months
       Wren    0 of 5   4 of 4   4 of 4   4 of 4
 
     """
-  with_tool(() => {
-    expect run_on(here, jotted, "--since 2026-09") == CommandResult { stdout }
-  })
+  expect run_on(here, jotted, "--since 2026-09") == CommandResult { stdout }
 }
 
 test "an afternoon that's written as the night is refused, in either file" with scenarios {
@@ -1386,11 +1301,9 @@ test "an afternoon that's written as the night is refused, in either file" with 
     "notes:{at / 4 * 5 + at % 4 + 2}: {afternoon[at % 4]} {advice}"
   })
 
-  with_tool(() => {
-    expect run_on(here, jotted) == refusal(1, messages.map(message => message[..]))
-    expect run_on("2026-11-02 Alder, Birch, Fern (from 05:59)\n", "2026-11-02 9:30 Alder, Birch\n")
-      == refusal(1, ["here:1: 05:59 {advice}"])
-  })
+  expect run_on(here, jotted) == refusal(1, messages.map(message => message[..]))
+  expect run_on("2026-11-02 Alder, Birch, Fern (from 05:59)\n", "2026-11-02 9:30 Alder, Birch\n")
+    == refusal(1, ["here:1: 05:59 {advice}"])
 }
 
 test "a child isn't split by how an apostrophe, a hyphen or an i was typed" with scenarios {
@@ -1433,21 +1346,19 @@ test "a child isn't split by how an apostrophe, a hyphen or an i was typed" with
       Zoe and Zoë       6 of 6  100%
 
     """
-  with_tool(() => { expect run_on(here, jotted) == CommandResult { stdout } })
+  expect run_on(here, jotted) == CommandResult { stdout }
 }
 
 test "a line that was joined onto a comment or a name is refused" with scenarios {
-  with_tool(() => {
-    expect run_on(
-      "2026-11-02 Alder, Birch\n",
-      "2026-11-02 9:30 Alder, Birch\n# done2026-11-02 10:30 Alder / Birch\n",
-    ) == refusal(1, ["notes:2: a note seems to be joined to this comment, so give it its own line"])
-    expect run_on(
-      "2026-11-02 Alder, Birch\n2026-11-03 Alder, Birch 2026-11-04 Alder\n",
-      "2026-11-02 9:30 Alder, Birch\n",
-    )
-      == refusal(1, [
-        "here:2: \"Birch 2026-11-04 Alder\" has a date in it, so two lines may be joined",
-      ])
-  })
+  expect run_on(
+    "2026-11-02 Alder, Birch\n",
+    "2026-11-02 9:30 Alder, Birch\n# done2026-11-02 10:30 Alder / Birch\n",
+  ) == refusal(1, ["notes:2: a note seems to be joined to this comment, so give it its own line"])
+  expect run_on(
+    "2026-11-02 Alder, Birch\n2026-11-03 Alder, Birch 2026-11-04 Alder\n",
+    "2026-11-02 9:30 Alder, Birch\n",
+  )
+    == refusal(1, [
+      "here:2: \"Birch 2026-11-04 Alder\" has a date in it, so two lines may be joined",
+    ])
 }
