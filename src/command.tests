@@ -19,6 +19,47 @@ pub fn refusal(exit_code: u8, messages: [Str]) -> CommandResult {
   CommandResult { exit_code, stderr: messages.map(message => "playmates: {message}\n").join("") }
 }
 
+// A run that prints November 2026's opening lines, and then these sections. Those lines are spelled
+// out here, and don't come from `wording`, so that a slip in it can't change both.
+pub fn november_report(
+  sections: Str,
+  observations: Int,
+  in_october: Int = 0,
+  minimum: Int = 5,
+) -> CommandResult {
+  comparison = if in_october == 0 {
+    "October has no notes to compare with."
+  } else {
+    "Compared with {in_october} observations in October."
+  }
+
+  stdout = """
+    Playmate circles, November 2026
+    {observations} observations. A tie is a pair who played together in at least 25% of their chances.
+    It takes {minimum} observations to judge a child or a pair. {comparison}
+
+    {sections}
+    """
+  CommandResult { stdout }
+}
+
+// The same for an overview, whose span is written as "October 2026 to November 2026".
+pub fn overview_of(
+  span: Str,
+  sections: Str,
+  threshold: Int = 25,
+  minimum: Int = 5,
+) -> CommandResult {
+  stdout = """
+    Playmate circles, {span}
+    A tie is a pair who played together in at least {threshold}% of their chances.
+    It takes {minimum} observations to judge a child or a pair.
+
+    {sections}
+    """
+  CommandResult { stdout }
+}
+
 // The same lines for each of these dates.
 pub fn daily(dates: [Str], lines: [Str]) -> Text {
   dates.flat_map(date => lines.map(line => "{date} {line}\n")).join("")

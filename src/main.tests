@@ -1,7 +1,8 @@
 // These tests run the real main on a simulated machine.
 import server/scenarios { CommandResult, run_command, start_command }
 import ./command {
-  daily, november_week, october_week, refusal, run_on, usual_attendance, usual_notes, with_files,
+  daily, november_report, november_week, october_week, overview_of, refusal, run_on,
+  usual_attendance, usual_notes, with_files,
 }
 import ./drawing { Drawing }
 import ./helpers
@@ -17,42 +18,41 @@ const sample_attendance: Str = embed "../sample/attendance.txt"
 const sample_notes: Str = embed "../sample/notes.txt"
 
 test "reports on the latest month" with scenarios {
+  stdout = """
+    Playmate circles, November 2026
+    4 observations. A tie is a pair who played together in at least 50% of their chances.
+    It takes 2 observations to judge a child or a pair. Compared with 2 observations in October.
+
+    No ties this month
+      Moss  most often with Alder, 1 of 4
+
+    Unknown: too few observations to tell
+      Fern  here for 1, noted in 1
+      Wren  here for 4, noted in 0
+
+    Groups in which every pair is a tie
+      1  Alder, Birch, Clover
+
+    Children
+      Name    Here  Noted     Ties  Most often with
+      Alder      4      4        2  Birch, 2 of 2
+      Birch      2      2        2  Alder, 2 of 2
+      Clover     4      4        2  Alder, 2 of 4
+      Fern       1      1  unknown
+      Moss       4      4        0  Alder, 1 of 4
+      Wren       4      0  unknown
+
+    Ties
+      Alder and Birch   2 of 2  100%
+      Alder and Clover  2 of 4   50%  new (0 of 2 in October)
+      Birch and Clover  1 of 2   50%  new (0 of 2 in October)
+
+    No longer ties
+      Clover and Moss  0 of 4  0%  was 2 of 2 in October
+
+    """
   expect run_on(usual_attendance, usual_notes, "--threshold 50 --min-observations 2")
-    == CommandResult {
-      stdout: """
-        Playmate circles, November 2026
-        4 observations. A tie is a pair who played together in at least 50% of their chances.
-        It takes 2 observations to judge a child or a pair. Compared with 2 observations in October.
-
-        No ties this month
-          Moss  most often with Alder, 1 of 4
-
-        Unknown: too few observations to tell
-          Fern  here for 1, noted in 1
-          Wren  here for 4, noted in 0
-
-        Groups in which every pair is a tie
-          1  Alder, Birch, Clover
-
-        Children
-          Name    Here  Noted     Ties  Most often with
-          Alder      4      4        2  Birch, 2 of 2
-          Birch      2      2        2  Alder, 2 of 2
-          Clover     4      4        2  Alder, 2 of 4
-          Fern       1      1  unknown
-          Moss       4      4        0  Alder, 1 of 4
-          Wren       4      0  unknown
-
-        Ties
-          Alder and Birch   2 of 2  100%
-          Alder and Clover  2 of 4   50%  new (0 of 2 in October)
-          Birch and Clover  1 of 2   50%  new (0 of 2 in October)
-
-        No longer ties
-          Clover and Moss  0 of 4  0%  was 2 of 2 in October
-
-        """,
-    }
+    == CommandResult { stdout }
 }
 
 test "the order of the lines makes no difference to the report or the picture" with scenarios {
@@ -160,11 +160,7 @@ test "friends who are jotted down one game at a time are ties" with scenarios {
     "9:30 Alder, Birch", "9:31 Clover, Dove", "9:32 Elm, Fern", "9:33 Hazel, Ivy",
     "9:34 Lark, Moss",
   ])
-  stdout = """
-    Playmate circles, November 2026
-    25 observations. A tie is a pair who played together in at least 25% of their chances.
-    It takes 5 observations to judge a child or a pair. October has no notes to compare with.
-
+  sections = """
     Children
       Name    Here  Noted  Ties  Most often with
       Alder     25      5     1  Birch, 5 of 5
@@ -186,7 +182,7 @@ test "friends who are jotted down one game at a time are ties" with scenarios {
       Lark and Moss    5 of 5  100%
 
     """
-  expect run_on(here, jotted) == CommandResult { stdout }
+  expect run_on(here, jotted) == november_report(sections, observations: 25)
 }
 
 test "old friends aren't new because others were noted more often last month" with scenarios {
@@ -196,11 +192,7 @@ test "old friends aren't new because others were noted more often last month" wi
     + daily(october_week, ["10:30 Clover, Dove", "11:30 Clover, Dove"])
     + daily(october_week, ["13:30 Clover, Dove", "14:30 Clover, Dove"])
     + daily(november_week, ["9:30 Alder, Birch / Clover, Dove"])
-  stdout = """
-    Playmate circles, November 2026
-    5 observations. A tie is a pair who played together in at least 25% of their chances.
-    It takes 5 observations to judge a child or a pair. Compared with 25 observations in October.
-
+  sections = """
     Children
       Name    Here  Noted  Ties  Most often with
       Alder      5      5     1  Birch, 5 of 5
@@ -213,7 +205,7 @@ test "old friends aren't new because others were noted more often last month" wi
       Clover and Dove  5 of 5  100%
 
     """
-  expect run_on(here, jotted) == CommandResult { stdout }
+  expect run_on(here, jotted) == november_report(sections, observations: 5, in_october: 25)
 }
 
 test "a note on either child is a chance for the pair, if both are here" with scenarios {
@@ -227,11 +219,7 @@ test "a note on either child is a chance for the pair, if both are here" with sc
     2026-11-02 10:15 Moss
     2026-11-02 13:00 Alder, Moss
     """
-  stdout = """
-    Playmate circles, November 2026
-    7 observations. A tie is a pair who played together in at least 25% of their chances.
-    It takes 2 observations to judge a child or a pair. October has no notes to compare with.
-
+  sections = """
     No ties this month
       Clover  most often with Alder, 1 of 5
       Moss    most often with Alder, 1 of 6
@@ -247,7 +235,8 @@ test "a note on either child is a chance for the pair, if both are here" with sc
       Alder and Birch  1 of 4  25%
 
     """
-  expect run_on(here, jotted, "--min-observations 2") == CommandResult { stdout }
+  expect run_on(here, jotted, "--min-observations 2")
+    == november_report(sections, observations: 7, minimum: 2)
 }
 
 test "a note on another child doesn't give a pair enough chances to be judged" with scenarios {
@@ -259,11 +248,7 @@ test "a note on another child doesn't give a pair enough chances to be judged" w
     2026-11-02 11:30 Alder
     2026-11-02 13:00 Alder / Clover
     """
-  stdout = """
-    Playmate circles, November 2026
-    5 observations. A tie is a pair who played together in at least 25% of their chances.
-    It takes 2 observations to judge a child or a pair. October has no notes to compare with.
-
+  sections = """
     Unknown: too few observations to tell
       Clover  too little is known of possible playmates
 
@@ -277,7 +262,8 @@ test "a note on another child doesn't give a pair enough chances to be judged" w
       Alder and Birch  2 of 4  50%
 
     """
-  expect run_on(here, jotted, "--min-observations 2") == CommandResult { stdout }
+  expect run_on(here, jotted, "--min-observations 2")
+    == november_report(sections, observations: 5, minimum: 2)
 }
 
 test "a child with no ties is shown with last month's ties that can't be judged" with scenarios {
@@ -286,11 +272,7 @@ test "a child with no ties is shown with last month's ties that can't be judged"
   jotted = daily(october_week, ["9:30 Alder, Birch / Clover, Moss / Dove, Fern, Hazel, Wren"])
     + daily(november_week[..1], ["9:30 Alder, Birch, Moss / Hazel"])
     + daily(november_week[1..], ["9:30 Alder, Birch / Moss / Hazel"])
-  stdout = """
-    Playmate circles, November 2026
-    5 observations. A tie is a pair who played together in at least 25% of their chances.
-    It takes 5 observations to judge a child or a pair. Compared with 5 observations in October.
-
+  sections = """
     No ties this month
       Hazel  always noted alone; October's ties with Dove, Fern, Wren can't be judged
       Moss   most often with Alder, 1 of 5; October's tie with Clover can't be judged
@@ -316,18 +298,14 @@ test "a child with no ties is shown with last month's ties that can't be judged"
       Alder and Birch  5 of 5  100%
 
     """
-  expect run_on(here, jotted) == CommandResult { stdout }
+  expect run_on(here, jotted) == november_report(sections, observations: 5, in_october: 5)
 }
 
 test "two teachers' files can be joined, though each began with a byte-order mark" with scenarios {
   here = "\u{feff}2026-11-02 Alder, Birch\r\n\u{feff}2026-11-03 Alder, Birch\r\n"
   jotted = "\u{feff}2026-11-02 9:30 Alder, Birch\r\n\u{feff}# The second notebook\r\n"
     + "\u{feff}\r\n\u{feff}2026-11-03 9:30 Alder, Birch\r\n"
-  stdout = """
-    Playmate circles, November 2026
-    2 observations. A tie is a pair who played together in at least 25% of their chances.
-    It takes 2 observations to judge a child or a pair. October has no notes to compare with.
-
+  sections = """
     Children
       Name   Here  Noted  Ties  Most often with
       Alder     2      2     1  Birch, 2 of 2
@@ -337,7 +315,8 @@ test "two teachers' files can be joined, though each began with a byte-order mar
       Alder and Birch  2 of 2  100%
 
     """
-  expect run_on(here, jotted, "--min-observations 2") == CommandResult { stdout }
+  expect run_on(here, jotted, "--min-observations 2")
+    == november_report(sections, observations: 2, minimum: 2)
 }
 
 test "the line from Clover to Elm doesn't strike through the inner ring's label" with scenarios {
@@ -349,11 +328,7 @@ test "the line from Clover to Elm doesn't strike through the inner ring's label"
     2026-11-05 9:30 Alder, Birch, Fern / Clover, Elm / Dove, Hazel, Ivy, Moss / Lark
     2026-11-06 9:30 Alder, Birch, Clover, Elm, Ivy, Lark, Moss / Dove, Hazel / Fern
     """
-  stdout = """
-    Playmate circles, November 2026
-    5 observations. A tie is a pair who played together in at least 25% of their chances.
-    It takes 5 observations to judge a child or a pair. October has no notes to compare with.
-
+  sections = """
     Groups in which every pair is a tie
       1  Alder, Birch, Clover, Ivy, Lark
       2  Birch, Clover, Ivy, Lark, Moss
@@ -403,7 +378,7 @@ test "the line from Clover to Elm doesn't strike through the inner ring's label"
 
     """
   with_files(here, jotted, () => {
-    expect run_command("here notes --svg out.svg") == CommandResult { stdout }
+    expect run_command("here notes --svg out.svg") == november_report(sections, observations: 5)
     page = svg.read(scenarios.read_file("out.svg") else "")
     label = page.labels.first_where(each => each.text == "7–8 ties") else panic("it has no label")
     expect page.lines_through(label).map(line => line.style.get("title")) == []
@@ -414,11 +389,7 @@ test "a tie is perhaps new after a month with too few observations to judge anyo
   october = ["2026-10-29", "2026-10-30"]
   here = daily(october, ["Alder, Birch"]) + daily(november_week, ["Alder, Birch"])
   jotted = daily(october, ["9:30 Alder / Birch"]) + daily(november_week, ["9:30 Alder, Birch"])
-  stdout = """
-    Playmate circles, November 2026
-    5 observations. A tie is a pair who played together in at least 25% of their chances.
-    It takes 5 observations to judge a child or a pair. Compared with 2 observations in October.
-
+  sections = """
     Children
       Name   Here  Noted  Ties  Most often with
       Alder     5      5     1  Birch, 5 of 5
@@ -429,7 +400,8 @@ test "a tie is perhaps new after a month with too few observations to judge anyo
 
     """
   with_files(here, jotted, () => {
-    expect run_command("here notes --svg out.svg") == CommandResult { stdout }
+    expect run_command("here notes --svg out.svg")
+      == november_report(sections, observations: 5, in_october: 2)
     shown = Drawing(scenarios.read_file("out.svg") else "")
     [line] = shown.ties() else panic("there's one tie")
     expect shown.meanings_of(line) == ["Perhaps new"]
@@ -533,11 +505,7 @@ test "an overview says whom to watch, though they're unknown in the last month" 
     2026-11-05 12:00 Acorn, Alder, Birch, Clover / Moss
     2026-11-05 13:00 Acorn, Alder, Birch, Clover / Moss
     """
-  stdout = """
-    Playmate circles, September 2026 to November 2026
-    A tie is a pair who played together in at least 25% of their chances.
-    It takes 5 observations to judge a child or a pair.
-
+  sections = """
     To watch
       Moss    no ties in 2026-10, 2026-11; last tie with Clover in 2026-09; alone 5 of 5 in 2026-11
       Sorrel  no ties in 2026-09, 2026-10; alone 4 of 5 in 2026-10
@@ -564,7 +532,8 @@ test "an overview says whom to watch, though they're unknown in the last month" 
       Wren     1 of 1   0 of 1   2 of 2
 
     """
-  expect run_on(here, jotted, "--since 2026-09") == CommandResult { stdout }
+  expect run_on(here, jotted, "--since 2026-09")
+    == overview_of("September 2026 to November 2026", sections)
 }
 
 test "months that don't judge a child neither clear nor add to their months with no ties"
@@ -588,11 +557,7 @@ test "months that don't judge a child neither clear nor add to their months with
     2027-01-05 10:00 Alder, Birch / Moss
     2027-02-05 9:00 Alder, Birch, Moss
     """
-  stdout = """
-    Playmate circles, August 2026 to February 2027
-    A tie is a pair who played together in at least 25% of their chances.
-    It takes 2 observations to judge a child or a pair.
-
+  sections = """
     To watch
       Moss  no ties in 2026-09, 2027-01; last ties with Alder, Birch in 2026-08; alone 2 of 2 in 2027-01
 
@@ -609,7 +574,8 @@ test "months that don't judge a child neither clear nor add to their months with
       Moss    0 of 2   2 of 2        -   0 of 0   2 of 2   0 of 1
 
     """
-  expect run_on(here, jotted, "--since 2026-08 --min-observations 2") == CommandResult { stdout }
+  expect run_on(here, jotted, "--since 2026-08 --min-observations 2")
+    == overview_of("August 2026 to February 2027", sections, minimum: 2)
 }
 
 test "the children with the most months without ties come first, even if they missed the last"
@@ -627,11 +593,7 @@ test "the children with the most months without ties come first, even if they mi
     2026-11-05 9:00 Alder, Hazel / Birch / Elm
     2026-11-05 10:00 Alder, Hazel / Birch / Elm
     """
-  stdout = """
-    Playmate circles, September 2026 to November 2026
-    A tie is a pair who played together in at least 25% of their chances.
-    It takes 2 observations to judge a child or a pair.
-
+  sections = """
     To watch
       Birch  no ties in 2026-10, 2026-11; last ties with Alder, Dove in 2026-09; alone 2 of 2 in 2026-11
       Fern   no ties in 2026-09, 2026-10; alone 2 of 2 in 2026-10; last here in 2026-10
@@ -656,7 +618,8 @@ test "the children with the most months without ties come first, even if they mi
       Hazel   2 of 2   0 of 2   0 of 2
 
     """
-  expect run_on(here, jotted, "--since 2026-09 --min-observations 2") == CommandResult { stdout }
+  expect run_on(here, jotted, "--since 2026-09 --min-observations 2")
+    == overview_of("September 2026 to November 2026", sections, minimum: 2)
 }
 
 test "a child with ties is watched if they're often alone or seldom noted" with scenarios {
@@ -673,11 +636,7 @@ test "a child with ties is watched if they're often alone or seldom noted" with 
     2026-11-05 10:00 Birch, Clover, Dove / Elm, Fern
     2026-11-05 11:00 Birch, Clover, Dove / Fern
     """
-  stdout = """
-    Playmate circles, October 2026 to November 2026
-    A tie is a pair who played together in at least 25% of their chances.
-    It takes 3 observations to judge a child or a pair.
-
+  sections = """
     To watch
       Alder  alone 2 of 4 in 2026-10
       Elm    noted 2 of 3 in 2026-11
@@ -701,7 +660,8 @@ test "a child with ties is watched if they're often alone or seldom noted" with 
       Fern     0 of 4   1 of 3
 
     """
-  expect run_on(here, jotted, "--since 2026-10 --min-observations 3") == CommandResult { stdout }
+  expect run_on(here, jotted, "--since 2026-10 --min-observations 3")
+    == overview_of("October 2026 to November 2026", sections, minimum: 3)
 }
 
 test "an overview of one month names it twice" with scenarios {
@@ -714,11 +674,7 @@ test "an overview of one month names it twice" with scenarios {
     2026-10-05 11:00 Lark
     2026-10-05 12:00 Lark
     """
-  stdout = """
-    Playmate circles, October 2026 to October 2026
-    A tie is a pair who played together in at least 25% of their chances.
-    It takes 2 observations to judge a child or a pair.
-
+  sections = """
     To watch
       Lark  no ties in 2026-10; alone 2 of 2 in 2026-10
       Ivy   never judged
@@ -741,7 +697,8 @@ test "an overview of one month names it twice" with scenarios {
       Wren    1 of 1
 
     """
-  expect run_on(here, jotted, "--since 2026-10 --min-observations 2") == CommandResult { stdout }
+  expect run_on(here, jotted, "--since 2026-10 --min-observations 2")
+    == overview_of("October 2026 to October 2026", sections, minimum: 2)
 }
 
 test "an overview ends at --month, and has no list if nobody is to be watched" with scenarios {
@@ -762,11 +719,7 @@ test "an overview ends at --month, and has no list if nobody is to be watched" w
     2027-01-05 9:00 Alder / Birch / Clover / Yarrow
     2027-01-05 10:00 Alder / Birch / Clover / Yarrow
     """
-  stdout = """
-    Playmate circles, November 2026 to December 2026
-    A tie is a pair who played together in at least 50% of their chances.
-    It takes 2 observations to judge a child or a pair.
-
+  sections = """
     Ties each month (? unknown, - didn't come)
       Name    2026-11  2026-12
       Alder         1        2
@@ -784,7 +737,7 @@ test "an overview ends at --month, and has no list if nobody is to be watched" w
     here,
     jotted,
     "--since 2026-10 --month 2026-12 --threshold 50 --min-observations 2 --svg chart.svg",
-  ) == CommandResult { stdout }
+  ) == overview_of("November 2026 to December 2026", sections, threshold: 50, minimum: 2)
 }
 
 test "with --since, the chart is saved in place of the rings, under the same options"
@@ -822,11 +775,7 @@ const alder_leaves_notes = """
   """
 
 test "a child who came in neither of the last two months is off the list to watch" with scenarios {
-  stdout = """
-    Playmate circles, September 2026 to December 2026
-    A tie is a pair who played together in at least 25% of their chances.
-    It takes 2 observations to judge a child or a pair.
-
+  sections = """
     To watch
       Moss  no ties in 2026-10, 2026-11, 2026-12; last tie with Clover in 2026-09; alone 2 of 2 in 2026-12
 
@@ -846,15 +795,11 @@ test "a child who came in neither of the last two months is off the list to watc
 
     """
   expect run_on(alder_leaves, alder_leaves_notes, "--since 2026-09 --min-observations 2")
-    == CommandResult { stdout }
+    == overview_of("September 2026 to December 2026", sections, minimum: 2)
 }
 
 test "a child who missed only the last month hasn't left" with scenarios {
-  stdout = """
-    Playmate circles, September 2026 to November 2026
-    A tie is a pair who played together in at least 25% of their chances.
-    It takes 2 observations to judge a child or a pair.
-
+  sections = """
     To watch
       Moss   no ties in 2026-10, 2026-11; last tie with Clover in 2026-09; alone 2 of 2 in 2026-11
       Alder  noted 1 of 2 in 2026-10; last here in 2026-10
@@ -878,7 +823,7 @@ test "a child who missed only the last month hasn't left" with scenarios {
     alder_leaves,
     alder_leaves_notes,
     "--since 2026-09 --month 2026-11 --min-observations 2",
-  ) == CommandResult { stdout }
+  ) == overview_of("September 2026 to November 2026", sections, minimum: 2)
 }
 
 test "there's no list if the only child on it has left" with scenarios {
@@ -904,11 +849,7 @@ test "there's no list if the only child on it has left" with scenarios {
     2026-11-02 12:00 Birch, Clover
     2026-11-02 13:00 Birch, Clover
     """
-  stdout = """
-    Playmate circles, September 2026 to November 2026
-    A tie is a pair who played together in at least 25% of their chances.
-    It takes 5 observations to judge a child or a pair.
-
+  sections = """
     Ties each month (? unknown, - didn't come)
       Name    2026-09  2026-10  2026-11
       Birch         2        1        1
@@ -922,7 +863,8 @@ test "there's no list if the only child on it has left" with scenarios {
       Wren     3 of 5        -        -
 
     """
-  expect run_on(here, jotted, "--since 2026-09 --svg chart.svg") == CommandResult { stdout }
+  expect run_on(here, jotted, "--since 2026-09 --svg chart.svg")
+    == overview_of("September 2026 to November 2026", sections)
 }
 
 test "a month with no attendance isn't one of the last two" with scenarios {
@@ -939,11 +881,7 @@ test "a month with no attendance isn't one of the last two" with scenarios {
     2027-09-06 9:00 Birch, Clover
     2027-09-06 10:00 Birch, Clover
     """
-  stdout = """
-    Playmate circles, April 2027 to September 2027
-    A tie is a pair who played together in at least 25% of their chances.
-    It takes 2 observations to judge a child or a pair.
-
+  sections = """
     To watch
       Fern  alone 1 of 2 in 2027-06; last here in 2027-06
 
@@ -962,7 +900,8 @@ test "a month with no attendance isn't one of the last two" with scenarios {
       Wren     1 of 2        -        -
 
     """
-  expect run_on(here, jotted, "--since 2027-04 --min-observations 2") == CommandResult { stdout }
+  expect run_on(here, jotted, "--since 2027-04 --min-observations 2")
+    == overview_of("April 2027 to September 2027", sections, minimum: 2)
 }
 
 const two_return = """
@@ -986,11 +925,7 @@ const two_return_notes = """
   """
 
 test "one unnoted day counts as coming, but a day after the last month doesn't" with scenarios {
-  stdout = """
-    Playmate circles, September 2026 to December 2026
-    A tie is a pair who played together in at least 25% of their chances.
-    It takes 2 observations to judge a child or a pair.
-
+  sections = """
     To watch
       Fern  alone 1 of 2 in 2026-09
 
@@ -1013,15 +948,11 @@ test "one unnoted day counts as coming, but a day after the last month doesn't" 
     two_return,
     two_return_notes,
     "--since 2026-09 --month 2026-12 --min-observations 2",
-  ) == CommandResult { stdout }
+  ) == overview_of("September 2026 to December 2026", sections, minimum: 2)
 }
 
 test "a child who comes back is listed with their earlier months" with scenarios {
-  stdout = """
-    Playmate circles, September 2026 to January 2027
-    A tie is a pair who played together in at least 25% of their chances.
-    It takes 2 observations to judge a child or a pair.
-
+  sections = """
     To watch
       Fern  alone 1 of 2 in 2026-09; last here in 2026-12
       Wren  alone 1 of 2 in 2026-09
@@ -1042,7 +973,7 @@ test "a child who comes back is listed with their earlier months" with scenarios
 
     """
   expect run_on(two_return, two_return_notes, "--since 2026-09 --min-observations 2")
-    == CommandResult { stdout }
+    == overview_of("September 2026 to January 2027", sections, minimum: 2)
 }
 
 test "a remark may still name a child who has left" with scenarios {
@@ -1059,11 +990,7 @@ test "a remark may still name a child who has left" with scenarios {
     2026-11-02 9:00 Birch, Clover / Moss
     2026-11-02 10:00 Birch, Clover / Moss
     """
-  stdout = """
-    Playmate circles, September 2026 to November 2026
-    A tie is a pair who played together in at least 25% of their chances.
-    It takes 2 observations to judge a child or a pair.
-
+  sections = """
     To watch
       Moss  no ties in 2026-10, 2026-11; last tie with Alder in 2026-09; alone 2 of 2 in 2026-11
 
@@ -1083,7 +1010,7 @@ test "a remark may still name a child who has left" with scenarios {
 
     """
   expect run_on(here, jotted, "--since 2026-09 --min-observations 2 --svg chart.svg")
-    == CommandResult { stdout }
+    == overview_of("September 2026 to November 2026", sections, minimum: 2)
 }
 
 test "a child who has left stays on the list if they last had no ties, or were never judged"
@@ -1135,11 +1062,7 @@ test "one game with a visitor doesn't hide a child with no ties" with scenarios 
     2026-10-07 9:00 Alder, Birch / Clover, Dove / Fern / Moss, Elm
     2026-10-07 10:00 Alder, Birch / Clover, Dove / Elm, Fern / Moss, Guest
     """
-  stdout = """
-    Playmate circles, September 2026 to October 2026
-    A tie is a pair who played together in at least 25% of their chances.
-    It takes 5 observations to judge a child or a pair.
-
+  sections = """
     To watch
       Moss   no ties in 2026-10; last ties with Alder, Birch in 2026-09
       Guest  never judged
@@ -1167,7 +1090,8 @@ test "one game with a visitor doesn't hide a child with no ties" with scenarios 
       Moss     0 of 5  0 of 12
 
     """
-  expect run_on(here, jotted, "--since 2026-09") == CommandResult { stdout }
+  expect run_on(here, jotted, "--since 2026-09")
+    == overview_of("September 2026 to October 2026", sections)
 }
 
 test "at 25%, a visitor in 2 of a child's 8 games leaves them unknown, but not in 2 of 9"
@@ -1187,11 +1111,7 @@ test "at 25%, a visitor in 2 of a child's 8 games leaves them unknown, but not i
     2026-11-03 9:00 Alder, Birch / Moss, Dove / Wren, Lark
     2026-11-03 10:00 Alder, Birch / Moss, Dove / Wren, Lark
     """
-  stdout = """
-    Playmate circles, November 2026
-    9 observations. A tie is a pair who played together in at least 25% of their chances.
-    It takes 5 observations to judge a child or a pair. October has no notes to compare with.
-
+  sections = """
     No ties this month
       Moss  most often with Dove, 2 of 2
 
@@ -1214,7 +1134,7 @@ test "at 25%, a visitor in 2 of a child's 8 games leaves them unknown, but not i
 
     """
   with_files(here, jotted, () => {
-    expect run_command("here notes --svg out.svg") == CommandResult { stdout }
+    expect run_command("here notes --svg out.svg") == november_report(sections, observations: 9)
     shown = Drawing(scenarios.read_file("out.svg") else "")
     expect Map.of(shown.discs, disc => (disc.name, shown.ring_under(disc)?.label else ""))
       == Map.of_pairs([("Alder", "1 tie"), ("Birch", "1 tie"), ("Moss", "no ties")])
@@ -1251,11 +1171,7 @@ test "a child who comes seldom is watched if they're often alone in those months
     2026-12-07 12:00 Alder, Birch / Wren
     2026-12-07 13:00 Alder, Birch
     """
-  stdout = """
-    Playmate circles, September 2026 to December 2026
-    A tie is a pair who played together in at least 25% of their chances.
-    It takes 5 observations to judge a child or a pair.
-
+  sections = """
     To watch
       Elm   alone 5 of 5 in 2026-10, 2026-12
       Fern  alone 3 of 5 in 2026-09
@@ -1283,7 +1199,8 @@ test "a child who comes seldom is watched if they're often alone in those months
       Wren    0 of 5   4 of 4   4 of 4   4 of 4
 
     """
-  expect run_on(here, jotted, "--since 2026-09") == CommandResult { stdout }
+  expect run_on(here, jotted, "--since 2026-09")
+    == overview_of("September 2026 to December 2026", sections)
 }
 
 test "an afternoon that's written as the night is refused, in either file" with scenarios {
@@ -1326,11 +1243,7 @@ test "a child isn't split by how an apostrophe, a hyphen or an i was typed" with
     2026-11-06 9:30 D＇Arcy, Jo-Jo / IŞIK, ipek / Zoe, Zoë
     2026-11-07 9:30 DʻArcy, Jo-Jo / ışık, İPEK / Zoe, Zoë
     """
-  stdout = """
-    Playmate circles, November 2026
-    6 observations. A tie is a pair who played together in at least 25% of their chances.
-    It takes 5 observations to judge a child or a pair. October has no notes to compare with.
-
+  sections = """
     Children
       Name    Here  Noted  Ties  Most often with
       D'Arcy     6      6     1  Jo-Jo, 6 of 6
@@ -1346,7 +1259,7 @@ test "a child isn't split by how an apostrophe, a hyphen or an i was typed" with
       Zoe and Zoë       6 of 6  100%
 
     """
-  expect run_on(here, jotted) == CommandResult { stdout }
+  expect run_on(here, jotted) == november_report(sections, observations: 6)
 }
 
 test "a line that was joined onto a comment or a name is refused" with scenarios {
