@@ -30,7 +30,7 @@ fn labels_in(page: Page, left: F64, top: F64, right: F64, bottom: F64) -> List<T
 }
 
 // Each child's row as "name | entry | entry | remarks", with the remarks down to the next row.
-fn read_grid(page: Page) -> List<Text> {
+pub fn read_grid(page: Page) -> List<Text> {
   grid = rows_of(page)[1..]
   List.filled_by(grid.size, at => {
     (first, last) = (grid[at][0].box.bounds, grid[at][grid[at].size - 1].box.bounds)

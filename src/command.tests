@@ -25,6 +25,7 @@ pub fn november_report(
   sections: Str,
   observations: Int,
   in_october: Int = 0,
+  threshold: Int = 25,
   minimum: Int = 5,
 ) -> CommandResult {
   comparison = if in_october == 0 {
@@ -35,7 +36,7 @@ pub fn november_report(
 
   stdout = """
     Playmate circles, November 2026
-    {observations} observations. A tie is a pair who played together in at least 25% of their chances.
+    {observations} observations. A tie is a pair who played together in at least {threshold}% of their chances.
     It takes {minimum} observations to judge a child or a pair. {comparison}
 
     {sections}

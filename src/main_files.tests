@@ -15,6 +15,32 @@ test "the order of the lines makes no difference to the report or the picture" w
   })
 }
 
+test "one time is one observation however it's written, but times seconds apart are two"
+    with scenarios {
+  here = "2026-11-02 Alder, Birch, Clover, Dove"
+  jotted = """
+    2026-11-02 9:30 Alder, Birch
+    2026-11-02 09:30:00 Clover, Dove
+    2026-11-02 10:30:00 Alder, Clover
+    2026-11-02 10:30:20 Birch, Dove
+    """
+  sections = """
+    Children
+      Name    Here  Noted  Ties  Most often with
+      Alder      3      2     1  Clover, 1 of 2
+      Birch      3      2     1  Dove, 1 of 2
+      Clover     3      2     1  Alder, 1 of 2
+      Dove       3      2     1  Birch, 1 of 2
+
+    Ties
+      Alder and Clover  1 of 2  50%
+      Birch and Dove    1 of 2  50%
+
+    """
+  expect run_on(here, jotted, "--min-observations 2 --threshold 40")
+    == november_report(sections, observations: 3, threshold: 40, minimum: 2)
+}
+
 test "two teachers' files can be joined, though each began with a byte-order mark" with scenarios {
   here = "\u{feff}2026-11-02 Alder, Birch\r\n\u{feff}2026-11-03 Alder, Birch\r\n"
   jotted = "\u{feff}2026-11-02 9:30 Alder, Birch\r\n\u{feff}# The second notebook\r\n"
@@ -87,6 +113,23 @@ test "mistakes are reported with their file and line" with scenarios {
   })
 }
 
+test "a stay that begins as another ends is refused, on the later line" with scenarios {
+  here = "2026-11-02 Alder, Fern (until 12:00)\n2026-11-02 Fern (from 12:00)\n"
+  expect run_on(here, "2026-11-02 9:30 Alder, Fern\n")
+    == refusal(1, ["here:2: Fern is already listed for that time on 2026-11-02"])
+}
+
+test "a child who is named twice at one time is refused, though the lines are apart"
+    with scenarios {
+  jotted = """
+    2026-11-02 9:30 Alder, Birch
+    2026-11-02 10:30 Clover
+    2026-11-02 9:30 Clover, alder
+    """
+  expect run_on("2026-11-02 Alder, Birch, Clover\n", jotted)
+    == refusal(1, ["notes:3: Alder is already noted at that time"])
+}
+
 test "a note in another encoding is refused with its line number" with scenarios {
   with_files(usual_attendance, usual_notes, () => {
     zoe_in_latin_1: List<u8> = ['Z', 'o', 0xe9]
@@ -127,4 +170,10 @@ test "a line that was joined onto a comment or a name is refused" with scenarios
     == refusal(1, [
       "here:2: \"Birch 2026-11-04 Alder\" has a date in it, so two lines may be joined",
     ])
+}
+
+test "a name that ends in a date is refused" with scenarios {
+  here = "2026-11-02 Alder, Birch\n2026-11-03 Alder, Birch 2026-11-04\n"
+  expect run_on(here, "2026-11-02 9:30 Alder, Birch\n")
+    == refusal(1, ["here:2: \"Birch 2026-11-04\" has a date in it, so two lines may be joined"])
 }

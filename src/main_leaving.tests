@@ -1,7 +1,9 @@
 // When a child counts as having left, and what that does to an overview's list to watch.
-import server/scenarios
-import ./command { overview_of, run_on }
+import server/scenarios { run_command }
+import ./chart
+import ./command { overview_of, run_on, with_files }
 import ./helpers
+import ./svg
 
 const alder_leaves = """
   2026-09-07 Alder, Birch, Clover, Moss
@@ -203,6 +205,55 @@ test "a child who has left stays on the list if they last had no ties, or were n
     "Moss | no ties in 2026-09; last tie with Alder in 2026-08; alone 2 of 2 in 2026-09; last here in 2026-09",
     "Ivy | never judged; noted 1 of 2 in 2026-09; last here in 2026-09",
   ]
+}
+
+test "a child who has left but is still listed is at the top of the chart" with scenarios {
+  here = """
+    2026-08-03 Alder, Birch, Ivy (until 10:00), Moss
+    2026-09-07 Alder, Birch, Ivy (until 9:00), Moss
+    2026-10-05 Alder, Birch
+    2026-11-02 Alder, Birch
+    """
+  jotted = """
+    2026-08-03 9:00 Alder, Birch, Moss / Ivy
+    2026-08-03 10:00 Alder, Birch / Moss / Ivy
+    2026-08-03 11:00 Alder, Moss / Birch
+    2026-09-07 9:00 Alder, Birch, Ivy / Moss
+    2026-09-07 10:00 Alder, Birch / Moss
+    2026-09-07 11:00 Alder, Birch / Moss
+    2026-10-05 9:00 Alder, Birch
+    2026-10-05 10:00 Alder, Birch
+    2026-10-05 11:00 Alder, Birch
+    2026-11-02 9:00 Alder, Birch
+    2026-11-02 10:00 Alder, Birch
+    2026-11-02 11:00 Alder, Birch
+    """
+  sections = """
+    To watch
+      Moss  no ties in 2026-09; last ties with Alder, Birch in 2026-08; alone 3 of 3 in 2026-09; last here in 2026-09
+      Ivy   never judged; alone 2 of 3 in 2026-08, 2026-09; last here in 2026-09
+
+    Ties each month (? unknown, - didn't come)
+      Name   2026-08  2026-09  2026-10  2026-11
+      Alder        2        1        1        1
+      Birch        2        1        1        1
+      Ivy          ?        ?        -        -
+      Moss         2        0        -        -
+
+    Noted alone
+      Name   2026-08  2026-09  2026-10  2026-11
+      Alder   0 of 3   0 of 3   0 of 3   0 of 3
+      Birch   1 of 3   0 of 3   0 of 3   0 of 3
+      Ivy     2 of 2   0 of 1        -        -
+      Moss    1 of 3   3 of 3        -        -
+
+    """
+  with_files(here, jotted, () => {
+    expect run_command("here notes --since 2026-08 --min-observations 3 --svg chart.svg")
+      == overview_of("August 2026 to November 2026", sections, minimum: 3)
+    rows = chart.read_grid(svg.read(scenarios.read_file("chart.svg") else ""))
+    expect rows.map(row => row.cut(' ').0) == ["Moss", "Ivy", "Alder", "Birch"]
+  })
 }
 
 test "there's no list if the only child on it has left" with scenarios {

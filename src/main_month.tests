@@ -144,6 +144,36 @@ test "a note on another child doesn't give a pair enough chances to be judged" w
     == november_report(sections, observations: 5, minimum: 2)
 }
 
+test "a child's chances include the minutes of arriving and leaving, and none between two stays"
+    with scenarios {
+  here = """
+    2026-11-02 Alder, Birch, Fern (until 10:00)
+    2026-11-02 Fern (from 12:00 until 13:00)
+    """
+  jotted = """
+    2026-11-02 10:00 Alder, Fern / Birch
+    2026-11-02 10:01 Alder, Birch
+    2026-11-02 11:59 Alder, Birch
+    2026-11-02 12:00 Alder, Fern / Birch
+    2026-11-02 13:00 Alder, Birch / Fern
+    2026-11-02 13:01 Alder, Birch
+    """
+  sections = """
+    Children
+      Name   Here  Noted  Ties  Most often with
+      Alder     6      6     2  Birch, 4 of 6
+      Birch     6      6     1  Alder, 4 of 6
+      Fern      3      3     1  Alder, 2 of 3
+
+    Ties
+      Alder and Birch  4 of 6  66%
+      Alder and Fern   2 of 3  66%
+
+    """
+  expect run_on(here, jotted, "--min-observations 3")
+    == november_report(sections, observations: 6, minimum: 3)
+}
+
 test "a month with attendance and no notes has only unknown children" with scenarios {
   printed = run_on(usual_attendance, "", "--month 2026-11").stdout
   expect printed.count("not here for any observation") == 6 and not printed.contains("No ties")
@@ -258,6 +288,68 @@ test "old friends aren't new because others were noted more often last month" wi
 
     """
   expect run_on(here, jotted) == november_report(sections, observations: 5, in_october: 25)
+}
+
+test "January is compared with December, in the report and in the picture" with scenarios {
+  here = """
+    2026-12-14 Alder, Birch, Clover, Dove, Fern, Moss
+    2027-01-04 Alder, Birch, Clover, Dove, Fern, Moss
+    """
+  jotted = """
+    2026-12-14 9:00 Alder, Birch / Clover, Moss / Dove, Fern
+    2026-12-14 10:00 Alder, Birch / Clover, Moss / Dove, Fern
+    2026-12-14 11:00 Alder, Birch, Clover / Moss / Dove, Fern
+    2026-12-14 12:00 Alder, Birch / Clover, Moss / Dove, Fern
+    2026-12-14 13:00 Alder, Birch / Clover / Moss / Dove, Fern
+    2027-01-04 9:00 Alder, Birch, Clover / Moss / Dove, Fern
+    2027-01-04 10:00 Alder, Birch, Clover / Moss / Dove / Fern
+    2027-01-04 11:00 Alder, Clover / Birch / Moss / Dove, Fern
+    2027-01-04 12:00 Alder, Birch / Clover, Moss / Dove, Fern
+    2027-01-04 13:00 Alder, Birch / Clover / Moss / Dove / Fern
+    """
+  stdout = """
+    Playmate circles, January 2027
+    5 observations. A tie is a pair who played together in at least 25% of their chances.
+    It takes 5 observations to judge a child or a pair. Compared with 5 observations in December.
+
+    No ties this month
+      Moss  most often with Clover, 1 of 5
+
+    Groups in which every pair is a tie
+      1  Alder, Birch, Clover
+
+    Children
+      Name    Here  Noted  Ties  Most often with
+      Alder      5      5     2  Birch, 4 of 5
+      Birch      5      5     2  Alder, 4 of 5
+      Clover     5      5     2  Alder, 3 of 5
+      Dove       5      5     1  Fern, 3 of 5
+      Fern       5      5     1  Dove, 3 of 5
+      Moss       5      5     0  Clover, 1 of 5
+
+    Ties
+      Alder and Birch   4 of 5  80%
+      Alder and Clover  3 of 5  60%  new (1 of 5 in December)
+      Dove and Fern     3 of 5  60%
+      Birch and Clover  2 of 5  40%  new (1 of 5 in December)
+
+    No longer ties
+      Clover and Moss  1 of 5  20%  was 3 of 5 in December
+
+    """
+  with_files(here, jotted, () => {
+    expect run_command("here notes --svg out.svg") == CommandResult { stdout }
+    shown = Drawing(scenarios.read_file("out.svg") else "")
+    expect shown.outlines().map(outline => shown.children_inside(outline))
+      == [["Alder", "Birch", "Clover"]]
+
+    orange = shown.ties().filter(line => line.style.get("stroke") == "#e2560d")
+    expect orange.map(line => shown.children_joined_by(line))
+      == [["Alder", "Clover"], ["Birch", "Clover"]]
+
+    outermost = shown.discs.filter(disc => shown.ring_under(disc) == shown.rings[0])
+    expect outermost.map(disc => disc.name) == ["Moss"]
+  })
 }
 
 test "a tie is perhaps new after a month with too few observations to judge anyone" with scenarios {
