@@ -2,7 +2,10 @@
 //
 //     2026-11-02 Alder, Birch, Fern (until 12:00), Moss (from 10:30)
 import time
-import ./entries { Daytime, Problem }
+import ./daytime { Daytime }
+import ./entries
+import ./mistakes { Problem }
+import ./names
 
 // Both ends are included. An end that's none is the start or the end of the day.
 data Stay { child: Text, arrival: Daytime?, departure: Daytime? }
@@ -23,7 +26,7 @@ pub fn parse(text: Str) -> Attendance {
 
 fn parse_stay(item: Str) -> Stay {
   (name, bracketed) = item.cut('(')
-  child = entries.parse_name(name)
+  child = names.parse(name)
   hours = bracketed else return Stay { child, arrival: none, departure: none }
 
   unclear = Problem {
@@ -32,12 +35,12 @@ fn parse_stay(item: Str) -> Stay {
 
   inside = hours.trim().strip_suffix(")") else fail unclear
   stay = match inside.words().list() {
-    ["from", start] => Stay { child, arrival: entries.parse_time(start), departure: none }
-    ["until", end] => Stay { child, arrival: none, departure: entries.parse_time(end) }
+    ["from", start] => Stay { child, arrival: daytime.parse(start), departure: none }
+    ["until", end] => Stay { child, arrival: none, departure: daytime.parse(end) }
     ["from", start, "until", end] => Stay {
       child,
-      arrival: entries.parse_time(start),
-      departure: entries.parse_time(end),
+      arrival: daytime.parse(start),
+      departure: daytime.parse(end),
     }
     else => fail unclear
   }
@@ -66,7 +69,7 @@ fn Stay.clashes_with(self, other: Stay) -> Bool {
 // Overlapping stays are refused and not merged. Otherwise "Fern (until 12:00)", added below a line
 // that lists Fern for the whole day, would have no effect, and her afternoon would count.
 fn Attendance.add(edit self, date: time.Date, written: Stay) {
-  child = @spellings.get_or_insert(entries.name_key(written.child), written.child)
+  child = @spellings.get_or_insert(names.key(written.child), written.child)
   stay = Stay { ..written, child }
   edit stays = @days.get_or_insert(date, [])
   if stays.any(other => other.clashes_with(stay)) {
@@ -77,7 +80,7 @@ fn Attendance.add(edit self, date: time.Date, written: Stay) {
 }
 
 // Returns the attendance's own spelling of a name, or none if no such child ever came.
-pub fn Attendance.find_child(self, name: Str) -> Text? { @spellings.get(entries.name_key(name)) }
+pub fn Attendance.find_child(self, name: Str) -> Text? { @spellings.get(names.key(name)) }
 
 // Returns none if no attendance was taken that day.
 pub fn Attendance.present_at(self, date: time.Date, at: Daytime) -> List<Text>? {
@@ -122,7 +125,7 @@ pub fn Attendance.roster(self, months: [time.YearMonth]) -> List<Text> {
   }
 
   prove every child in children.keys() { children.keys().count_of(child) == 1 }
-  children.keys().sorted_by(child => entries.name_key(child))
+  children.keys().sorted_by(child => names.key(child))
 }
 
 // A child who came last month and has been away since is still in a month's report, as unknown.

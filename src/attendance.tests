@@ -2,7 +2,7 @@ import unicode
 import ./helpers { date }
 
 fn present(attendance: Attendance, day: Str, at: Str) -> Text {
-  children = attendance.present_at(date(day), entries.parse_time(at)) else return "not taken"
+  children = attendance.present_at(date(day), daytime.parse(at)) else return "not taken"
   children.join(" ")
 }
 
@@ -104,7 +104,7 @@ test "two days with only a CR between them don't run together into a made-up chi
 }
 
 // Padding mustn't turn half a time into a whole one.
-expect entries.parse_time(each("", ":30", "9", "9:3")) fails Problem { .. }
+expect daytime.parse(each("", ":30", "9", "9:3")) fails Problem { .. }
 expect mistakes_in("2026-11-02 A\u{1b}[2J").size == 1
 
 test "no invisible character in Unicode makes a child, alone or in a name" {

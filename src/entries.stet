@@ -1,13 +1,9 @@
-// What the attendance file and the notes file have in common: each line is an entry that begins
-// with a date, and goes on with names and times.
+// Splits either file into its entries, which are the lines that aren't blank or comments. Each
+// begins with a date.
 import time
 import unicode
-
-// Why an entry can't be used, in words for the teacher who wrote it.
-pub data Problem { message: Text }
-
-pub data Mistake { line_number: Int, message: Text }
-pub data Mistakes { all: List<Mistake> }
+import ./daytime
+import ./mistakes { Mistake, Mistakes, Problem }
 
 pub fn decode(contents: [u8]) -> Str {
   if contents.utf8() is some(text) { return text }
@@ -75,17 +71,13 @@ fn has_joined_note(comment: Str) -> Bool {
     date = words[at - 1].last_bytes(date_size)
     before = words[at - 1].trim_suffix(date)
     if before.is_empty() or before.ends_with("#") { continue }
-    if time.Date.parse(date) is not none and starts_with_time(words[at]) { return true }
+    if time.Date.parse(date) is not none and daytime.starts_with_time(words[at]) { return true }
   }
 
   false
 }
 
-fn starts_with_time(word: Str) -> Bool {
-  ["9:30".size, "10:30".size].any(size => time_in(word.first_bytes(size)) is not none)
-}
-
-fn contains_date(text: Str) -> Bool {
+pub fn contains_date(text: Str) -> Bool {
   for end in date_size..=text.size {
     if time.Date.parse(text.bytes[end - date_size..end]) is not none { return true }
   }
@@ -96,59 +88,4 @@ fn contains_date(text: Str) -> Bool {
 fn parse_date(word: Str) -> time.Date {
   time.Date.parse(word)
     else fail Problem { message: "expected a date such as 2026-11-02, but found \"{word}\"" }
-}
-
-// An earlier time is an afternoon on a 12-hour clock, and would count children who had gone home.
-pub type Daytime = time.TimeOfDay where it.hour >= 6
-
-pub fn parse_time(word: Str) -> Daytime {
-  at = time_in(word)
-    else fail Problem { message: "expected a time such as 9:30, but found \"{word}\"" }
-  Daytime.of(at)
-    else fail Problem { message: "{word} is before 6:00, so use the 24-hour clock, as in 13:30" }
-}
-
-fn time_in(word: Str) -> time.TimeOfDay? {
-  time.TimeOfDay.parse(if word.find(':') == 1 { "0{word}" } else { "{word}" })
-}
-
-// These have a meaning in one file or the other, so in a name they're a sign of a slip.
-const punctuation = ascii_set("/:()#")
-
-pub fn parse_name(text: Str) -> Text {
-  name = text.trim()
-  if name_key(name).is_empty() { fail Problem { message: "a name is missing" } }
-  if name.find_in(punctuation) is not none or name.char_list().any(c => c.is_unsafe_to_print()) {
-    fail Problem { message: "expected a name, but found \"{name}\"" }
-  }
-
-  if contains_date(name) {
-    fail Problem { message: "\"{name}\" has a date in it, so two lines may be joined" }
-  }
-
-  name
-}
-
-// Two names are one child if they have the same key. It leaves out what a reader wouldn't notice,
-// such as what a phone does to an apostrophe, or an invisible character in pasted text.
-pub fn name_key(name: Str) -> Text {
-  var plain = ""
-  for c in unicode.fold_full(unicode.nfd(name)).chars {
-    match c {
-      '‘' | '’' | 'ʼ' | '´' | '`' | '′' | '＇' | 'ʻ' => plain.add("'")
-      '\u{2010}' | '\u{2011}' | '–' | '—' | '−' | '‒' => plain.add("-")
-      // Turkish pairs I with ı and İ with i, so an i is the same with or without its dot.
-      'ı' => plain.add("i")
-      '\u{307}' if ends_with_i(plain) => {}
-      else => if not unicode.is_default_ignorable(c) { plain.push_char(c) }
-    }
-  }
-
-  unicode.name_key(unicode.words(plain).join(" "))
-}
-
-// The i may already have other accents.
-fn ends_with_i(text: Str) -> Bool {
-  (letters, _) = unicode.split_suffix_where(text, c => unicode.category(c) == :nonspacing_mark)
-  letters.ends_with("i")
 }

@@ -4,7 +4,8 @@ import io
 import time
 import ./attendance { Attendance }
 import ./chart
-import ./entries { Mistakes }
+import ./entries
+import ./mistakes { Mistakes }
 import ./notes
 import ./observation { Observation }
 import ./overview { Overview }

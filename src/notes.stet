@@ -4,7 +4,10 @@
 //     2026-11-02 9:30 Alder, Birch / Clover, Fern, Moss / Wren
 import time
 import ./attendance { Attendance }
-import ./entries { Problem }
+import ./daytime
+import ./entries
+import ./mistakes { Problem }
+import ./names
 import ./observation { Activity, Observation }
 
 // Lines with the same date and time make one observation, so that two teachers who watch different
@@ -14,7 +17,7 @@ pub fn parse(text: Str, register: Attendance) -> List<Observation> {
   var game_count = 0
   entries.read_each(text, (date, entry) => {
     (first_word, games) = entry.cut(' ')
-    at = entries.parse_time(first_word)
+    at = daytime.parse(first_word)
     children = register.present_at(date, at)
       else fail Problem { message: "the attendance has no line for {date}" }
     present = Map.of(children, child => (child, Activity.not_noted))
@@ -32,7 +35,7 @@ pub fn parse(text: Str, register: Attendance) -> List<Observation> {
 }
 
 fn find_child(register: Attendance, written: Str) -> Text {
-  name = entries.parse_name(written)
+  name = names.parse(written)
   register.find_child(name)
     else fail Problem { message: "nobody in the attendance is called {name}" }
 }

@@ -85,7 +85,7 @@ test "a time is refused just when it's before 6:00, however and wherever it's wr
     ("Ash, Fern (from 6:00 until {at})", "9:30"),
   )
 
-  var mistakes = List<entries.Mistake>()
+  var mistakes = List<mistakes.Mistake>()
   _ = parse("\n2026-11-02 {look} Ash", attendance.parse("\n2026-11-02 {stay}")) catch e {
     mistakes = e.all
   }
@@ -309,7 +309,7 @@ test "no character in Unicode makes a second child in another case, or with its 
     c = Char.of(u32(code)) else continue
     name = "A{c}a"
     for retyped in [unicode.upper(name), unicode.lower(name), unicode.nfd(name)] {
-      expect entries.name_key(retyped) == entries.name_key(name)
+      expect names.key(retyped) == names.key(name)
     }
   }
 }
