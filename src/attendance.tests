@@ -1,17 +1,10 @@
 import unicode
 import ./helpers { date }
+import ./mistakes { mistakes_in }
 
 fn present(attendance: Attendance, day: Str, at: Str) -> Text {
   children = attendance.present_at(date(day), daytime.parse(at)) else return "not taken"
   children.join(" ")
-}
-
-fn mistakes_in(text: Str) -> List<Text> {
-  _ = parse(text) catch e {
-    return e.all.map(each => "{each.line_number}: {each.message}")
-  }
-
-  []
 }
 
 test "a child is present from arriving until leaving, with both ends included" {

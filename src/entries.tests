@@ -1,3 +1,5 @@
+import ./mistakes { caught }
+
 // One line of each kind, good or bad, that either file can have.
 table Line     | text: Str {
   entry        | "2026-11-02 9:30 Alder, Birch"
@@ -15,8 +17,8 @@ type MarkCount = Int where 0 <= it <= 3
 // The entries that were read, and the mistakes that were found.
 fn outcome(text: Str) -> (List<Text>, List<Mistake>) {
   var read = List<Text>()
-  read_each(text, (date, rest) => read.push("{date} {rest}")) catch e { return (read, e.all) }
-  (read, [])
+  found = caught(() => read_each(text, (date, rest) => read.push("{date} {rest}")))
+  (read, found)
 }
 
 test "byte-order marks at the start of any lines change neither the entries nor the mistakes" (

@@ -1,22 +1,14 @@
 import unicode
 import ./helpers
+import ./mistakes { mistakes_in, refused_lines }
 import ./observation { Tally, tally, times_noted, times_present }
 
-fn read(text: Str) -> List<Observation> {
-  register = attendance.parse("""
-    2026-11-02 Alder, Birch, Clover, Fern (until 12:00)
-    2026-11-03 Alder, Clover
-    """)
-  parse(text, register)
-}
+const two_days = """
+  2026-11-02 Alder, Birch, Clover, Fern (until 12:00)
+  2026-11-03 Alder, Clover
+  """
 
-fn mistakes_in(text: Str) -> List<Text> {
-  _ = read(text) catch e {
-    return e.all.map(each => "{each.line_number}: {each.message}")
-  }
-
-  []
-}
+fn read(text: Str) -> List<Observation> { parse(text, attendance.parse(two_days)) }
 
 test "notes and attendance together give each pair's chances" {
   seen = read("""
@@ -42,7 +34,7 @@ test "lines with the same time are one observation, and their games stay apart" 
 }
 
 test "notes that can't be read, or that disagree with the attendance, are refused" {
-  expect mistakes_in("""
+  expect mistakes_in(two_days, """
     2026-11-02 Alder, Birch
     2026-11-02 9:00
     2026-11-02 9:10 Alder, Brich
@@ -67,7 +59,8 @@ test "notes that can't be read, or that disagree with the attendance, are refuse
 test "a note can't be lost in a comment that ends with an unusual line break" {
   line_break = each("\r", "\u{b}", "\u{c}", "\u{85}", "\u{2028}", "\u{2029}")
   expect mistakes_in(
-    "2026-11-02 9:00 Alder\n# After lunch{line_break}2026-11-02 13:30 Alder, Birch"
+    two_days,
+    "2026-11-02 9:00 Alder\n# After lunch{line_break}2026-11-02 13:30 Alder, Birch",
   ) == ["2: this has an unusual line break, so replace it with an ordinary one"]
 
   // At either end of a line, it can't hide anything.
@@ -85,25 +78,13 @@ test "a time is refused just when it's before 6:00, however and wherever it's wr
     ("Ash, Fern (from 6:00 until {at})", "9:30"),
   )
 
-  var mistakes = List<mistakes.Mistake>()
-  _ = parse("\n2026-11-02 {look} Ash", attendance.parse("\n2026-11-02 {stay}")) catch e {
-    mistakes = e.all
-  }
-
-  expect mistakes.map(each => (each.line_number, each.message.contains("24-hour")))
-    == if hour < 6 { [(2, true)] } else { [] }
+  found = mistakes_in("\n2026-11-02 {stay}", "\n2026-11-02 {look} Ash")
+  expect found.map(each => each.starts_with("2: ") and each.contains("24-hour"))
+    == if hour < 6 { [true] } else { [] }
 }
 
 // What an editor may put at the start of a file.
 const file_starts = ["", "\u{feff}"]
-
-fn refused_lines(register: Str, jotted: Str) -> List<Int> {
-  _ = parse(jotted, attendance.parse(register)) catch e {
-    return e.all.map(each => each.line_number)
-  }
-
-  []
-}
 
 test "a note is refused if it's joined onto any line, unless it then looks commented out" {
   line = each("2026-11-02 9:00 Ash, Elm 2 / Zoë", "# Zoë's (2026-11-02 9:00: see) #2.")
@@ -120,7 +101,7 @@ test "a note is refused if it's joined onto any line, unless it then looks comme
 test "a day's attendance is refused if it's joined onto another's" {
   last = each("Ash", "Ash ", "Ash,", "Elm 2", "Zoë", "Ash (until 12:00)")
   first = each("Ash", "Oak, Fern", "Oak (from 9:00)")
-  expect refused_lines("\n2026-11-02 {last}{each(file_starts)}2026-11-03 {first}", "") == [2]
+  expect refused_lines("\n2026-11-02 {last}{each(file_starts)}2026-11-03 {first}") == [2]
 }
 
 test "other comments are ignored, and other names can have digits" {
@@ -212,26 +193,18 @@ test "each note is either counted or refused by its line, and chances follow the
   days: [[Hours; 3]; 2],
   notes: [Note; 24],
 ) {
-  register = attendance.parse(
-    attendance_line("2026-11-03", days[1]) + attendance_line("2026-11-02", days[0])
-  )
+  here = attendance_line("2026-11-03", days[1]) + attendance_line("2026-11-02", days[0])
   var text = "# November\n\n", kept = List<Note>()
   for note in notes {
     if is_acceptable(note, kept, days) {
       text.add("{note.line()}\n")
       kept.push(note)
-      continue
+    } else {
+      expect refused_lines(here, text + note.line()) == [kept.size + 3]
     }
-
-    var refused = List<Int>()
-    _ = parse(text + note.line(), register) catch e {
-      refused = e.all.map(each => each.line_number)
-    }
-
-    expect refused == [kept.size + 3]
   }
 
-  seen = parse(text, register)
+  seen = parse(text, attendance.parse(here))
   looks = Map.of(kept, note => ((note.is_tuesday, note.hour), note)).values()
   expect seen.size == looks.size
   for a in Kid.all {
