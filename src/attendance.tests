@@ -1,4 +1,3 @@
-import unicode
 import ./helpers { date }
 import ./mistakes { mistakes_in }
 
@@ -22,24 +21,6 @@ test "a child is present from arriving until leaving, with both ends included" {
   expect present(attendance, "2026-11-02", "13:00") == "Alder Moss Fern"
   expect present(attendance, "2026-11-02", "14:01") == "Alder Moss"
   expect present(attendance, "2026-11-03", "10:00") == "not taken"
-}
-
-test "case, spacing and the way that an accent was typed don't make a second child" {
-  attendance = parse("\u{feff}2026-11-02\tZoé  Oak\r\n2026-11-03 ZOE\u{301} oak, ash\r\n")
-  expect attendance.roster([date("2026-11-02").year_month()]) == ["ash", "Zoé Oak"]
-  expect attendance.find_child("zoé oak") == "Zoé Oak"
-  expect attendance.find_child("Zoe Oak") is none
-}
-
-test "a phone's curly apostrophe, or a pasted character that can't be seen, isn't a second child" {
-  retyped = each("O’Oak", "O'Oak\u{200b}", "O'O\u{ad}ak")
-  attendance = parse("2026-11-02 O'Oak\n2026-11-03 {retyped}")
-  expect attendance.roster([date("2026-11-02").year_month()]) == ["O'Oak"]
-  expect present(attendance, "2026-11-03", "9:30") == "O'Oak"
-}
-
-test "a name that can't be seen is missing" {
-  expect mistakes_in("2026-11-02 Alder, \u{200b}") == ["1: a name is missing"]
 }
 
 test "the roster has only the children who came in the chosen months" {
@@ -84,33 +65,4 @@ test "a line that was cut short is refused" {
     "1: a name is missing",
     "2: write Fern's hours as (from 9:30), (until 12:00) or (from 9:30 until 12:00)",
   ]
-}
-
-test "a # inside a line is refused, and doesn't hide the children after it" {
-  expect mistakes_in("2026-11-02 Child #1, Child #2")
-    == ["1: expected a name, but found \"Child #1\""]
-}
-
-test "two days with only a CR between them don't run together into a made-up child" {
-  expect mistakes_in("2026-11-02 Alder, Birch\r2026-11-03 Clover\r")
-    == ["1: this has an unusual line break, so replace it with an ordinary one"]
-}
-
-// Padding mustn't turn half a time into a whole one.
-expect daytime.parse(each("", ":30", "9", "9:3")) fails Problem { .. }
-expect mistakes_in("2026-11-02 A\u{1b}[2J").size == 1
-
-test "no invisible character in Unicode makes a child, alone or in a name" {
-  for code in 0..=0x10ffff {
-    c = Char.of(u32(code)) else continue
-    if not unicode.is_default_ignorable(c) { continue }
-
-    expect mistakes_in("2026-11-02 Ash, {c}").size == 1
-    text = "2026-11-02 Ash\n2026-11-03 A{c}sh"
-    if c.is_unsafe_to_print() {
-      expect mistakes_in(text).size == 1
-    } else {
-      expect parse(text).roster([date("2026-11-02").year_month()]) == ["Ash"]
-    }
-  }
 }

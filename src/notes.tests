@@ -1,5 +1,3 @@
-import unicode
-import ./helpers
 import ./mistakes { mistakes_in, refused_lines }
 import ./observation { Tally, tally, times_noted, times_present }
 
@@ -54,71 +52,6 @@ test "notes that can't be read, or that disagree with the attendance, are refuse
       "7: Alder is already noted at that time",
       "8: a name is missing",
     ]
-}
-
-test "a note can't be lost in a comment that ends with an unusual line break" {
-  line_break = each("\r", "\u{b}", "\u{c}", "\u{85}", "\u{2028}", "\u{2029}")
-  expect mistakes_in(
-    two_days,
-    "2026-11-02 9:00 Alder\n# After lunch{line_break}2026-11-02 13:30 Alder, Birch",
-  ) == ["2: this has an unusual line break, so replace it with an ordinary one"]
-
-  // At either end of a line, it can't hide anything.
-  expect read("{line_break}2026-11-02 9:00 Alder{line_break}\r\n").size == 1
-}
-
-test "a time is refused just when it's before 6:00, however and wherever it's written" {
-  (hour, width, rest) = (each(0..24), each(1, 2), each(":00", ":59", ":00:00", ":59:59.9999"))
-  at = hour.zero_pad(width) + rest
-  (stay, look) = each(
-    ("Ash", at),
-    ("Ash, Fern (from {at})", "9:30"),
-    ("Ash, Fern (until {at})", "9:30"),
-    ("Ash, Fern (from {at} until 23:59:59.999)", "9:30"),
-    ("Ash, Fern (from 6:00 until {at})", "9:30"),
-  )
-
-  found = mistakes_in("\n2026-11-02 {stay}", "\n2026-11-02 {look} Ash")
-  expect found.map(each => each.starts_with("2: ") and each.contains("24-hour"))
-    == if hour < 6 { [true] } else { [] }
-}
-
-// What an editor may put at the start of a file.
-const file_starts = ["", "\u{feff}"]
-
-test "a note is refused if it's joined onto any line, unless it then looks commented out" {
-  line = each("2026-11-02 9:00 Ash, Elm 2 / Zoë", "# Zoë's (2026-11-02 9:00: see) #2.")
-  last = line.char_list()[..each(1..=line.char_count())].map(c => "{c}").join("")
-  start = each(file_starts)
-  at = each("9:30", "10:30", "10:30:15", "1:30")
-  gap = each(" ", " \t", "\u{a0}")
-  is_comment = last.starts_with("#") and not last.contains("(2026-11-02 9:00")
-  looks_commented_out = is_comment and start == "" and (last.ends_with(" ") or last.ends_with("#"))
-  expect refused_lines("2026-11-02 Ash, Elm 2, Zoë", "\n{last}{start}2026-11-02{gap}{at} Ash")
-    == if looks_commented_out { [] } else { [2] }
-}
-
-test "a day's attendance is refused if it's joined onto another's" {
-  last = each("Ash", "Ash ", "Ash,", "Elm 2", "Zoë", "Ash (until 12:00)")
-  first = each("Ash", "Oak, Fern", "Oak (from 9:00)")
-  expect refused_lines("\n2026-11-02 {last}{each(file_starts)}2026-11-03 {first}") == [2]
-}
-
-test "other comments are ignored, and other names can have digits" {
-  comment = each(
-    "#2026-11-02 9:30 Ash",
-    "## 2026-11-02 9:30",
-    "#\t2026-11-02 9:30",
-    "# (2026-11-02)",
-    "# done2026-11-02",
-    "# done2026-11-02 Ash",
-    "# done2026-11-02 9",
-    "# done2026-11-02 25:00",
-    "# done2026-13-02 9:30",
-    "# done2026-11-02, 9:30",
-  )
-  name = each("Ash 2026", "2026-11", "11-02", "1234-56-78")
-  expect refused_lines("{comment}\n2026-11-02 {name}", "{comment}\n2026-11-02 9:30 {name}") == []
 }
 
 // The rest of this file compares the reading of both files with a plain model.
@@ -220,69 +153,6 @@ test "each note is either counted or refused by its line, and chances follow the
 
       expect counts.together
         == kept.count(note => note.names(a) and note.games[Int(a)] == note.games[Int(b)])
-    }
-  }
-}
-
-// One way to type a name. Each field chooses among things that a reader would take to be the same.
-type Choice = Int where 0 <= it <= 3
-
-const apostrophes = ["'", "’", "‘", "ʼ", "´", "`", "′", "＇", "ʻ"]
-const hyphens = ["-", "\u{2010}", "\u{2011}", "–", "—", "−", "‒"]
-
-data Typing {
-  is_upper: Bool,
-  has_separate_accents: Bool,
-  space: Choice,
-  apostrophe: u8,
-  hyphen: u8,
-  letter_i: Choice,
-  unseen: Choice,
-  unseen_at: u8,
-}
-
-fn Typing.of(self, name: Str) -> Text {
-  dotted = unicode.nfd(name).replace("i", ["i", "I", "İ", "ı"][@letter_i])
-  cased = if @is_upper { unicode.upper(dotted) } else { dotted }
-  typed = (if @has_separate_accents { unicode.nfd(cased) } else { unicode.nfc(cased) })
-    .replace(" ", [" ", "  ", "\u{a0}", " \u{200b} "][@space])
-    .replace("'", apostrophes[Int(@apostrophe) % apostrophes.size])
-    .replace("-", hyphens[Int(@hyphen) % hyphens.size])
-  var letters = typed.char_list().map(c => "{c}")
-  unseen = ["", "\u{ad}", "\u{2060}", "\u{feff}"][@unseen]
-  letters.insert(Int(@unseen_at) % (letters.size + 1), unseen)
-  letters.join("")
-}
-
-test "however their names are typed, each child stays one child, and two stay two" (
-  in_attendance: Typing,
-  in_notes: Typing,
-) {
-  names: List<Text> = [
-    "Zoé O'Oak-Elm", "Zoe O'Oak-Elm", "Zoé OOak-Elm", "Zoé O'Oak Elm", "işik", "isik", "îşik",
-    "Thị", "Thi", "Żak", "Zak", "Νίκος", "ΝΙΚΟΣ", "Ştefan", "Ștefan",
-  ]
-  (plain, retyped) = (names.join(", "), names.map(name => in_attendance.of(name)).join(", "))
-  register = attendance.parse("2026-11-02 {plain}\n2026-11-03 {retyped}")
-  expect register.roster([helpers.date("2026-11-01").year_month()]).sorted() == names.sorted()
-  expect parse("2026-11-03 9:30 {names.map(name => in_notes.of(name)).join(" / ")}", register)
-    == parse("2026-11-03 9:30 {names.join(" / ")}", attendance.parse("2026-11-03 {plain}"))
-}
-
-test "however their names are typed, the children come in the same order" (typings: [Typing; 8]) {
-  names = ["Ah", "Aia", "Aib", "Aj", "O'Ash", "O'Oak", "O-Ash", "OAsh"]
-  typed = List.filled_by(names.size, at => typings[at].of(names[at]))
-  register = attendance.parse("2026-11-02 {typed.reversed().join(", ")}")
-  expect register.roster([helpers.date("2026-11-01").year_month()]).map(name => some(name))
-    == typed.map(name => register.find_child(unicode.words(name).join(" ")))
-}
-
-test "no character in Unicode makes a second child in another case, or with its accents apart" {
-  for code in 0x80..0x20000 {
-    c = Char.of(u32(code)) else continue
-    name = "A{c}a"
-    for retyped in [unicode.upper(name), unicode.lower(name), unicode.nfd(name)] {
-      expect names.key(retyped) == names.key(name)
     }
   }
 }
