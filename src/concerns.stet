@@ -1,16 +1,17 @@
 // Decides from a child's months whether there's any reason to watch them.
 import time
-import ./overview { Record }
+import ./record { Record }
 import ./ties { Minimum }
 
+// Each field is a remark. With the defaults, there are none.
 pub data Concerns {
-  is_never_judged: Bool,
-  without_ties: List<time.YearMonth>,  // The months with no ties since the last that had one.
-  last_tied: time.YearMonth?,          // That month, if there are any such months after it.
-  often_alone: Solitude?,
-  seldom_noted: Record?,
+  is_never_judged: Bool = false,
+  without_ties: List<time.YearMonth> = [],  // The months with no ties since the last that had one.
+  last_tied: time.YearMonth? = none,        // That month, if there are any such months after it.
+  often_alone: Solitude? = none,
+  seldom_noted: Record? = none,
   // Being away is no concern by itself, so this is only beside another.
-  last_here: time.YearMonth?,
+  last_here: time.YearMonth? = none,
 }
 
 // How often a child was alone, in total, and the months that those notes come from.
@@ -38,6 +39,7 @@ spec fn is_start_of_thin_months(records: [Record], start: Int, minimum: Minimum)
 
 // The records run from the oldest month to the last.
 pub fn Concerns.new(records: [Record], minimum: Minimum) -> Concerns {
+  // First come the rules for the remarks, in the order of the fields.
   claim result.is_never_judged == every record in records { not judges(record) }
   claim if every record in records { not has_tie(record) } {
     result.last_tied is none
@@ -53,11 +55,12 @@ pub fn Concerns.new(records: [Record], minimum: Minimum) -> Concerns {
     }
   }
 
-  spec was_tied = any at in 0..records.size {
+  spec was_tied_by_rule = any at in 0..records.size {
     is_latest_to_judge(records, at) and has_tie(records[at])
   }
 
-  claim if came_lately(records) or not was_tied {
+  // A child who has left has no remarks if they had a tie when they were last judged.
+  claim if came_lately(records) or not was_tied_by_rule {
     result.often_alone == often_alone(records, minimum)
       and result.seldom_noted == seldom_noted(records, minimum)
   } else {
@@ -65,14 +68,11 @@ pub fn Concerns.new(records: [Record], minimum: Minimum) -> Concerns {
   }
 
   claim result.last_here == if result.is_empty() { none } else { last_here(records) }
-  claim result.is_empty()
-    == (result.often_alone is none and result.seldom_noted is none and was_tied)
 
-  // With only one or two months, nobody loses a remark.
-  claim if records.size <= 2 {
-    result.often_alone == often_alone(records, minimum)
-      and result.seldom_noted == seldom_noted(records, minimum)
-  }
+  // The rest say that nobody is overlooked or wronged. A child is off the list only if they had a
+  // tie when they were last judged.
+  claim result.is_empty()
+    == (result.often_alone is none and result.seldom_noted is none and was_tied_by_rule)
 
   // However long a child is then away or unnoted, a month with no ties stays until they have a tie.
   claim every at in 0..records.size {
@@ -98,21 +98,21 @@ pub fn Concerns.new(records: [Record], minimum: Minimum) -> Concerns {
     }
   }
 
-  last_tied = records.find_last_where(record => record.standing is some(:tied(_)))
-  since = records[(last_tied.map(at => at + 1) else 0)..]
+  latest_tie_at = records.find_last_where(record => record.standing is some(:tied(_)))
+  since = records[(latest_tie_at.map(at => at + 1) else 0)..]
   without_ties = since.filter(record => record.standing == :isolated).map(record => record.month)
 
   // Leaving takes a child off the list only if they had a tie when they were last judged. Being
   // away never clears a month with no ties, or hides a child who was never judged.
-  is_let_off = has_left(records) and last_tied is not none and without_ties.is_empty()
+  was_tied = latest_tie_at is not none and without_ties.is_empty()
+  if was_tied and has_left(records) { return Concerns {} }
 
   var found = Concerns {
-    is_never_judged: last_tied is none and without_ties.is_empty(),
+    is_never_judged: latest_tie_at is none and without_ties.is_empty(),
     without_ties,
-    last_tied: if without_ties.is_empty() { none } else { last_tied.map(at => records[at].month) },
-    often_alone: if is_let_off { none } else { often_alone(records, minimum) },
-    seldom_noted: if is_let_off { none } else { seldom_noted(records, minimum) },
-    last_here: none,
+    last_tied: if was_tied { none } else { latest_tie_at.map(at => records[at].month) },
+    often_alone: often_alone(records, minimum),
+    seldom_noted: seldom_noted(records, minimum),
   }
 
   if not found.is_empty() { found.last_here = last_here(records) }

@@ -3,18 +3,10 @@ import time
 import ./attendance { Attendance }
 import ./concerns { Concerns }
 import ./observation { Observation, times_alone, times_noted, times_present }
+import ./record { Record }
 import ./sociogram { Sociogram, in_month }
-import ./standing { Standing }
+import ./standing
 import ./ties { Criteria, judge }
-
-// What one month shows of one child.
-pub data Record {
-  month: time.YearMonth,
-  standing: Standing?,  // This is none if they didn't come.
-  times_present: Size,
-  times_noted: Size,
-  times_alone: Size,
-}
 
 pub data History {
   name: Text,

@@ -1,7 +1,8 @@
 // Writes a month's findings, or an overview, as text. The children who could be overlooked come
 // first.
 import unicode
-import ./overview { Overview, Record }
+import ./overview { Overview }
+import ./record { Record }
 import ./sociogram { Pair, Sociogram }
 import ./wording
 

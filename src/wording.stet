@@ -1,7 +1,8 @@
 // Phrases that the report and the picture share, so that the two always agree.
 import time
 import ./observation { Tally }
-import ./overview { History, Overview, Record }
+import ./overview { History, Overview }
+import ./record { Record }
 import ./sociogram { Child, Pair, Sociogram }
 import ./standing { Doubt, Standing }
 import ./ties { Criteria }
