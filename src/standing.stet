@@ -14,7 +14,14 @@ pub fn Standing.tie_count(self) -> Size {
   if self is :tied(count) { count } else { 0 }
 }
 
-spec fn is_likely_tie(seen: [Observation], child: Str, other: Str, criteria: Criteria) -> Bool {
+// A name that ends in `_by_rule` states a rule for the claims. The code works out the same thing
+// separately, under the plain name, so that one slip can't change both.
+spec fn is_likely_tie_by_rule(
+  seen: [Observation],
+  child: Str,
+  other: Str,
+  criteria: Criteria,
+) -> Bool {
   meets_threshold(tally(seen, child, other), criteria)
     and tally(seen, child, other).together * 100 >= times_noted(seen, child) * criteria.threshold
 }
@@ -26,28 +33,22 @@ pub fn assess(seen: [Observation], child: Str, roster: [Text], criteria: Criteri
     count == roster.count(other => judge(seen, child, other, criteria) == :tie)
   }
 
-  // Nobody is called isolated for having been away, or while any pair of theirs is likely to be a
-  // tie, even one that can't be judged yet.
-  claim if result == :isolated {
-    observation.times_present(seen, child) >= criteria.minimum and every other in roster {
-      if other != child and tally(seen, child, other).together > 0 {
-        not is_likely_tie(seen, child, other, criteria)
-      }
-    }
-  }
+  // Nobody is called isolated for having been away.
+  claim if result == :isolated { observation.times_present(seen, child) >= criteria.minimum }
 
-  // But a child who is known to play apart from everyone isn't passed over as unknown.
-  spec is_comparable = any other in roster { judge(seen, child, other, criteria) == :no_tie }
+  // Nor while any pair of theirs is likely to be a tie, even one that can't be judged yet. But a
+  // child who is known to play apart from everyone isn't passed over as unknown.
+  spec is_compared_by_rule = any other in roster { judge(seen, child, other, criteria) == :no_tie }
   claim (result == :isolated)
-    == (is_comparable and every other in roster {
+    == (is_compared_by_rule and every other in roster {
       other == child
         or (judge(seen, child, other, criteria) != :tie
-          and not is_likely_tie(seen, child, other, criteria))
+          and not is_likely_tie_by_rule(seen, child, other, criteria))
     })
 
   // However many visitors come, a few games with each can't hide a child who has been well
   // observed.
-  claim if is_comparable and result is :unknown(_) {
+  claim if is_compared_by_rule and result is :unknown(_) {
     any other in roster {
       other != child
         and tally(seen, child, other).together * 100
@@ -61,14 +62,13 @@ pub fn assess(seen: [Observation], child: Str, roster: [Text], criteria: Criteri
   if count > 0 { return :tied(count) }
 
   is_compared = roster.any(other => judge(seen, child, other, criteria) == :no_tie)
-  may_have_tie =
-    roster.any(other => other != child and looks_like_tie(seen, child, other, criteria))
+  may_have_tie = roster.any(other => other != child and is_likely_tie(seen, child, other, criteria))
   if is_compared and not may_have_tie { :isolated } else { :unknown(:few_chances) }
 }
 
 // A visitor's pair can be at the threshold after one game, so their games also have to be that
 // share of all the child's own.
-fn looks_like_tie(seen: [Observation], child: Str, other: Str, criteria: Criteria) -> Bool {
+fn is_likely_tie(seen: [Observation], child: Str, other: Str, criteria: Criteria) -> Bool {
   counts = tally(seen, child, other)
   counts.chances > 0
     and counts.percent() >= criteria.threshold
