@@ -2,7 +2,7 @@
 import markup
 import vectors { vec2 }
 import unicode/wrapping
-import ./layout { text_width }
+import ./lettering { text_width }
 import ./overview { History, Overview }
 import ./pens { faint_ink, ink, number, paper }
 import ./standing { Standing, TieCount }
@@ -47,7 +47,7 @@ pub fn draw(span: Overview) -> Text {
 
   (width, height) = (number(chart.right + border), number(chart.bottom + border))
   svg: Html = """
-    <svg xmlns="http://www.w3.org/2000/svg" width="{width}" height="{height}" viewBox="0 0 {width} {height}" font-family="Helvetica, Arial, sans-serif" font-size="{layout.font_size}">
+    <svg xmlns="http://www.w3.org/2000/svg" width="{width}" height="{height}" viewBox="0 0 {width} {height}" font-family="Helvetica, Arial, sans-serif" font-size="{lettering.font_size}">
     <title>{opening[0]}</title>
     <rect width="100%" height="100%" fill="{paper}"/>
     {chart.parts}</svg>

@@ -1,17 +1,15 @@
 // Places the children on the rings, each in a wedge of their own. Lengths are in pixels from the
 // center, and angles are in radians, clockwise from the top.
 import math { tau }
-import unicode
 import vectors { Vec2, vec2 }
 import unicode/wrapping
+import ./lettering { line_height, text_width }
 import ./rings { Rings }
 import ./seating { Bond }
 import ./sociogram { Sociogram }
 
 pub type Point = Vec2<F64>
 
-pub const font_size = 13.0
-pub const line_height = 14.0
 pub const margin = 15.0  // The room that is kept around each disc, for outlines and ties.
 pub const badge_radius = 8.5
 
@@ -28,28 +26,6 @@ pub data Layout {
 }
 
 pub fn polar(radius: F64, angle: F64) -> Point { vec2(radius * angle.sin(), -radius * angle.cos()) }
-
-// SVG can't measure text, so this is the most that it should take in Helvetica or Arial.
-pub fn text_width(text: Str) -> F64 {
-  unicode.nfd(text).char_list().sum(c => letter_width(c)) * font_size
-}
-
-// As a share of the font's size. An accent has no columns, and an emoji or a Chinese character two.
-fn letter_width(c: Char) -> F64 {
-  match c {
-    ' ' | ',' | '.' | '\'' | 'f' | 'i' | 'j' | 'l' | 't' | 'I' => 0.28
-    '-' | 'r' => 0.34
-    'm' | 'M' => 0.84
-    'W' => 0.95
-    'w' | 'A'..='Z' => 0.78
-    'a'..='z' | '0'..='9' => 0.56
-    else => match unicode.char_width(c) {
-      0 => 0.0
-      1 => 1.02
-      else => 1.3
-    }
-  }
-}
 
 pub fn name_lines(name: Str) -> List<Text> {
   wrapping.at_spaces(name, 2.0 * smallest_disc, word => text_width(word))

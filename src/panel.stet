@@ -2,7 +2,7 @@
 import markup
 import vectors { vec2 }
 import unicode/wrapping
-import ./layout
+import ./lettering
 import ./pens { Outlined, faint_ink, ink, number }
 import ./sociogram { Sociogram }
 import ./ties { Change }
@@ -49,9 +49,9 @@ fn Panel.add_entry(edit self, symbol: Html, text: Str, detail: Str = "") {
 
 fn Panel.add_text(edit self, text: Str, color: Str) {
   if text.is_empty() { return }
-  for line in wrapping.at_spaces(text, wrap_width, word => layout.text_width(word)) {
+  for line in wrapping.at_spaces(text, wrap_width, word => lettering.text_width(word)) {
     @height += row_height
-    @width = max(@width, symbol_width + layout.text_width(line))
+    @width = max(@width, symbol_width + lettering.text_width(line))
     @parts.push("""
       <text x="{number(symbol_width)}" y="{number(@height)}" fill="{color}">{line}</text>
 

@@ -1,6 +1,8 @@
-// The picture's colors and line styles, which the rings and the key beside them share.
+// The colors and centered text that a month's picture and the chart share, and the lines and badges
+// that the picture's rings share with the key beside them.
 import markup
 import ./layout { Point }
+import ./lettering
 import ./ties { Change }
 
 pub const paper = "#fcfaf4"
@@ -43,9 +45,9 @@ pub fn badge(outlined: Outlined, center: Point) -> Html {
 
 // Writes lines of text that are centered on a point.
 pub fn centered(lines: [Text], center: Point, color: Str = ink) -> Html {
-  top = center.y - F64(lines.size - 1) * layout.line_height / 2.0
+  top = center.y - F64(lines.size - 1) * lettering.line_height / 2.0
   Html.join(List.filled_by(lines.size, row => {
-    baseline = top + F64(row) * layout.line_height + 4.5
+    baseline = top + F64(row) * lettering.line_height + 4.5
     line: Html = """
       <text x="{number(center.x)}" y="{number(baseline)}" text-anchor="middle" fill="{color}">{lines[row]}</text>
       """

@@ -4,6 +4,7 @@ import vectors { vec2 }
 import ./curves
 import ./groups
 import ./layout { Layout, Seat, polar }
+import ./lettering
 import ./outline
 import ./panel { Panel }
 import ./pens { Outlined, coordinates, group_colors, faint_ink, ink, number, paper }
@@ -26,7 +27,7 @@ pub fn draw(month: Sociogram) -> Text {
   height = number(header_height + max(2.0 * radius, side.height) + border)
 
   svg: Html = """
-    <svg xmlns="http://www.w3.org/2000/svg" width="{width}" height="{height}" viewBox="0 0 {width} {height}" font-family="Helvetica, Arial, sans-serif" font-size="{layout.font_size}">
+    <svg xmlns="http://www.w3.org/2000/svg" width="{width}" height="{height}" viewBox="0 0 {width} {height}" font-family="Helvetica, Arial, sans-serif" font-size="{lettering.font_size}">
     <title>{wording.title(month)}</title>
     <rect width="100%" height="100%" fill="{paper}"/>
     <g transform="translate({number(border)} 0)" fill="{faint_ink}">
@@ -81,7 +82,7 @@ fn draw_ring_labels(plan: Layout) -> List<Html> {
 
   List.filled_by(plan.rings.last + 1, ring => {
     (label, center) = (plan.rings.label(ring), vec2(0.0, -plan.orbit(ring)))
-    size = vec2(layout.text_width(label) + 6.0, layout.line_height + 4.0)
+    size = vec2(lettering.text_width(label) + 6.0, lettering.line_height + 4.0)
     corner = center - size * 0.5
     part: Html = """
       <rect x="{number(corner.x)}" y="{number(corner.y)}" width="{number(size.x)}" height="{number(size.y)}" rx="4" fill="{ring_color(plan, ring)}"/>{pens.centered([label], center, faint_ink)}
