@@ -2,13 +2,14 @@
 import markup
 import vectors { vec2 }
 import unicode/wrapping
+import ./frame { border }
 import ./lettering { text_width }
 import ./overview { History, Overview }
 import ./pens { faint_ink, ink, number, paper }
 import ./standing { Standing, TieCount }
 import ./wording
 
-const border = 32.0
+const header_height = 108.0
 const gap = 14.0  // Between the grid and the text on either side of it.
 const cell_width = 52.0
 const cell_height = 22.0
@@ -24,8 +25,8 @@ type Chart {
   grid_left: F64,
   remarks_left: F64,
   parts: List<Html> = [],
-  right: F64 = 0.0,
-  bottom: F64 = 0.0,
+  right: F64,
+  bottom: F64,
 }
 
 pub fn draw(span: Overview) -> Text {
@@ -33,38 +34,20 @@ pub fn draw(span: Overview) -> Text {
     span.children.flat_map(child => child.records.map(each => each.standing?.tie_count() else 0))
   widest_name = span.children.map(child => text_width(child.name)).max_by(width => width) else 0.0
   grid_left = border + widest_name + gap
+  opening = wording.overview_opening(span)
   var chart = Chart {
     most_ties: max(counts.max() else 0, 2),  // The key always has two shades to compare.
     grid_left,
     remarks_left: grid_left + F64(span.months.size - 1) * column_width + cell_width + gap,
+    right: frame.heading_right(opening),
+    bottom: header_height,
   }
 
-  opening = wording.opening(span)
-  chart.add_opening(opening)
   chart.add_key()
   chart.add_column_headings(span)
   for child in span.watched_first() { chart.add_row(child) }
 
-  (width, height) = (number(chart.right + border), number(chart.bottom + border))
-  svg: Html = """
-    <svg xmlns="http://www.w3.org/2000/svg" width="{width}" height="{height}" viewBox="0 0 {width} {height}" font-family="Helvetica, Arial, sans-serif" font-size="{lettering.font_size}">
-    <title>{opening[0]}</title>
-    <rect width="100%" height="100%" fill="{paper}"/>
-    {chart.parts}</svg>
-
-    """
-  svg.xml()
-}
-
-fn Chart.add_opening(edit self, lines: [Text; 3]) {
-  @parts.push("""
-    <text x="{number(border)}" y="48" font-size="26" font-weight="bold" fill="{ink}">{lines[0]}</text>
-
-    """)
-  @right = border + 2.2 * text_width(lines[0])  // It's twice the size, and bold is a tenth wider.
-  @add_text(lines[1], border, 72.0, faint_ink)
-  @add_text(lines[2], border, 90.0, faint_ink)
-  @bottom = 108.0
+  frame.around(Html.join(chart.parts), opening, chart.right, chart.bottom)
 }
 
 fn Chart.add_key(edit self) {

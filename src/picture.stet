@@ -2,6 +2,7 @@
 import markup
 import vectors { vec2 }
 import ./curves
+import ./frame { border }
 import ./groups
 import ./layout { Layout, Seat, polar }
 import ./lettering
@@ -11,7 +12,6 @@ import ./pens { Outlined, coordinates, group_colors, faint_ink, ink, number, pap
 import ./sociogram { Pair, Sociogram }
 import ./wording
 
-const border = 32.0
 const header_height = 112.0
 const smallest_radius = 170.0  // With the panel, this leaves room for the header's text.
 
@@ -23,18 +23,7 @@ pub fn draw(month: Sociogram) -> Text {
   side = Panel(month, outlined)
   radius = max(plan.outer_edge(plan.rings.last), smallest_radius)
   side_left = 2.0 * (border + radius)
-  width = number(side_left + side.width + border)
-  height = number(header_height + max(2.0 * radius, side.height) + border)
-
-  svg: Html = """
-    <svg xmlns="http://www.w3.org/2000/svg" width="{width}" height="{height}" viewBox="0 0 {width} {height}" font-family="Helvetica, Arial, sans-serif" font-size="{lettering.font_size}">
-    <title>{wording.title(month)}</title>
-    <rect width="100%" height="100%" fill="{paper}"/>
-    <g transform="translate({number(border)} 0)" fill="{faint_ink}">
-    <text y="48" font-size="26" font-weight="bold" fill="{ink}">{wording.title(month)}</text>
-    <text y="72">{wording.basis(month)}</text>
-    <text y="90">{wording.minimum(month.criteria)} {wording.comparison(month)}</text>
-    </g>
+  contents: Html = """
     <g transform="translate({number(border + radius)} {number(header_height + radius)})">
     {draw_rings(plan)}{plan.seats.map(seat => draw_wedge(plan, seat))}
     {draw_outlines(month, plan, outlined)}
@@ -43,10 +32,11 @@ pub fn draw(month: Sociogram) -> Text {
     {plan.seats.map(seat => draw_child(month, plan, seat, outlined))}</g>
     <g transform="translate({number(side_left)} {number(header_height)})">
     {side.parts}</g>
-    </svg>
 
     """
-  svg.xml()
+
+  (right, bottom) = (side_left + side.width, header_height + max(2.0 * radius, side.height))
+  frame.around(contents, wording.month_opening(month), right, bottom)
 }
 
 // From the outermost ring inward.

@@ -4,10 +4,10 @@ import unicode
 import ./overview { Overview }
 import ./record { Record }
 import ./sociogram { Pair, Sociogram }
-import ./wording
+import ./wording { Opening }
 
 pub fn write(month: Sociogram) -> Text {
-  "{wording.title(month)}\n{wording.basis(month)}\n{wording.minimum(month.criteria)} {wording.comparison(month)}\n"
+  opening_lines(wording.month_opening(month))
     + section("No ties this month", isolated_rows(month))
     + section("Unknown: too few observations to tell", unknown_rows(month))
     + section("Groups in which every pair is a tie", group_rows(month), [:right])
@@ -15,6 +15,8 @@ pub fn write(month: Sociogram) -> Text {
     + section("Ties", pair_rows(month, month.ties), [:left, :right, :right])
     + section("No longer ties", pair_rows(month, month.faded), [:left, :right, :right])
 }
+
+fn opening_lines(opening: Opening) -> Text { "{opening.title}\n{opening.details.join("\n")}\n" }
 
 // A section with no rows is left out.
 fn section(heading: Str, rows: [List<Text>], alignments: [unicode.Align] = []) -> Text {
@@ -83,7 +85,7 @@ fn pair_rows(month: Sociogram, pairs: [Pair]) -> List<List<Text>> {
 
 pub fn write_overview(span: Overview) -> Text {
   ties_heading = "Ties each month (? unknown, - didn't come)"
-  "{wording.opening(span).join("\n")}\n"
+  opening_lines(wording.overview_opening(span))
     + section("To watch", span.to_watch().map(child => [child.name, wording.remarks(child)]))
     + by_month(ties_heading, span, record => wording.ties_entry(record.standing))
     + by_month("Noted alone", span, record => wording.alone_entry(record))

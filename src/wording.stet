@@ -1,4 +1,5 @@
-// Phrases that the report and the picture share, so that the two always agree.
+// Phrases that a month's report shares with its picture, and an overview with its chart, so that
+// what's printed and what's drawn always agree.
 import time
 import ./observation { Tally }
 import ./overview { History, Overview }
@@ -13,19 +14,43 @@ fn month_and_year(month: time.YearMonth) -> Text {
 
 pub fn previous_month(month: Sociogram) -> Str { time.month_names[(month.month.month + 10) % 12] }
 
-pub fn title(month: Sociogram) -> Text { "Playmate circles, {month_and_year(month.month)}" }
+// A title and the two lines below it, which say what is shown and how it was judged.
+pub data Opening { title: Text, details: [Text; 2] }
 
-pub fn basis(month: Sociogram) -> Text {
+pub fn month_opening(month: Sociogram) -> Opening {
   observations = month.observation_count.with_noun("observation", "observations")
-  "{observations}. {threshold(month.criteria)}"
+  Opening {
+    title: "Playmate circles, {month_and_year(month.month)}",
+    details: [
+      "{observations}. {threshold(month.criteria)}",
+      "{minimum(month.criteria)} {comparison(month)}",
+    ],
+  }
+}
+
+pub fn overview_opening(span: Overview) -> Opening {
+  (first, last) = (span.months[0], span.months[span.months.size - 1])
+  Opening {
+    title: "Playmate circles, {month_and_year(first)} to {month_and_year(last)}",
+    details: [threshold(span.criteria), minimum(span.criteria)],
+  }
 }
 
 fn threshold(criteria: Criteria) -> Text {
   "A tie is a pair who played together in at least {criteria.threshold}% of their chances."
 }
 
-pub fn minimum(criteria: Criteria) -> Text {
+fn minimum(criteria: Criteria) -> Text {
   "It takes {criteria.minimum.with_noun("observation", "observations")} to judge a child or a pair."
+}
+
+fn comparison(month: Sociogram) -> Text {
+  if month.previous_observation_count == 0 {
+    "{previous_month(month)} has no notes to compare with."
+  } else {
+    count = month.previous_observation_count.with_noun("observation", "observations")
+    "Compared with {count} in {previous_month(month)}."
+  }
 }
 
 pub fn share(tally: Tally) -> Text { "{tally.together} of {tally.chances}" }
@@ -50,15 +75,6 @@ pub fn names(month: Sociogram, pair: Pair) -> Text {
   "{month.children[pair.first].name} and {month.children[pair.second].name}"
 }
 
-pub fn comparison(month: Sociogram) -> Text {
-  if month.previous_observation_count == 0 {
-    "{previous_month(month)} has no notes to compare with."
-  } else {
-    count = month.previous_observation_count.with_noun("observation", "observations")
-    "Compared with {count} in {previous_month(month)}."
-  }
-}
-
 pub fn change(month: Sociogram, pair: Pair) -> Text {
   claim result.starts_with("new") == (pair.change == :new)
   claim result.starts_with("perhaps new") == (pair.change == :perhaps_new)
@@ -70,16 +86,6 @@ pub fn change(month: Sociogram, pair: Pair) -> Text {
     :perhaps_new => "perhaps new (too few observations in {previous_month(month)})"
     :faded => "was {before}"
   }
-}
-
-// An overview's title, and the two lines below it.
-pub fn opening(span: Overview) -> [Text; 3] {
-  (first, last) = (span.months[0], span.months[span.months.size - 1])
-  [
-    "Playmate circles, {month_and_year(first)} to {month_and_year(last)}",
-    threshold(span.criteria),
-    minimum(span.criteria),
-  ]
 }
 
 pub fn ties_entry(standing: Standing?) -> Text {
