@@ -1,4 +1,4 @@
-import ./helpers { date }
+import ./helpers { date, year_month }
 import ./mistakes { mistakes_in }
 
 fn present(attendance: Attendance, day: Str, at: Str) -> Text {
@@ -25,7 +25,7 @@ test "a child is present from arriving until leaving, with both ends included" {
 
 test "the roster has only the children who came in the chosen months" {
   attendance = parse("2025-11-03 Ash\n2026-10-30 Birch\n2026-11-02 Clover")
-  expect attendance.roster([date("2026-11-02").year_month()]) == ["Clover"]
+  expect attendance.roster([year_month("2026-11")]) == ["Clover"]
 }
 
 test "every line with a mistake is reported" {

@@ -1,7 +1,7 @@
 // These read the chart back by where things are drawn, and compare it with the printed overview.
 import random
 import time
-import ./helpers { date, rows_under }
+import ./helpers { rows_under, year_month }
 import ./report
 import ./svg { Bounds, Label, Page, Rect }
 import ./ties { Criteria }
@@ -158,7 +158,7 @@ fn year_of(months: [Month], minimum: ties.Minimum = 1) -> Year {
   Year { months, since, last, criteria: Criteria { threshold: 1, minimum } }
 }
 
-const calendar = date("2026-09-01").year_month().through(date("2027-08-01").year_month())
+const calendar = year_month("2026-09").through(year_month("2027-08"))
 
 // Two children play together if their positions add up to enough, which gives every count of ties.
 fn staircase(month: time.YearMonth, came: [Text]) -> Month {

@@ -1,6 +1,6 @@
 // Makes up whole classes, with two months of play, for the tests of the picture and the report.
 import random { Rng }
-import ./helpers { date }
+import ./helpers { date, november }
 import ./observation { Activity, Observation }
 import ./sociogram { Sociogram }
 import ./ties { Criteria }
@@ -29,7 +29,7 @@ pub fn make_up(edit rng: Rng, roster: [Text], club_count: Size, criteria: Criter
   var seen = month_of_play(edit rng, "2026-11-02", roster, clubs)
   if rng.chance(0.8) { seen += month_of_play(edit rng, "2026-10-01", roster, clubs) }
 
-  Sociogram(seen, roster, date("2026-11-01").year_month(), criteria)
+  november(seen, roster, criteria)
 }
 
 // Some of the clubs don't meet in a given month, and some of the children seldom come.

@@ -5,6 +5,22 @@ import ./ties { Criteria }
 
 pub fn date(text: Str) -> time.Date { time.Date.parse(text) else panic("that isn't a date") }
 
+pub fn year_month(text: Str) -> time.YearMonth {
+  time.YearMonth.parse(text) else panic("that isn't a month")
+}
+
+// The findings for November 2026. Unless other criteria are given, one game makes a tie.
+pub fn november(
+  all: [Observation],
+  roster: [Text],
+  criteria: Criteria = Criteria { threshold: 1, minimum: 1 },
+) -> Sociogram {
+  Sociogram(all, roster, year_month("2026-11"), criteria)
+}
+
+// A roster in which each letter is a child.
+pub fn lettered(letters: Str) -> List<Text> { letters.char_list().map(letter => "{letter}") }
+
 // Builds observations from a shorthand in which each letter is a child. In "ab c ?d", a and b are
 // playing together, c is playing alone, and d is present but not noted. Anyone else is away.
 pub fn looks(shorthands: [Str], day: Str = "2026-11-02") -> List<Observation> {
@@ -27,10 +43,9 @@ pub data Game { first: Pupil, second: Pupil }
 // Each game makes a tie. A child who is in none is unknown, and one who only plays with themselves
 // is isolated.
 pub fn class_with(games: [Game]) -> Sociogram {
-  names: List<Text> = ["a", "b", "c", "d", "e", "f", "g", "h", "i", "j"]
+  names = lettered("abcdefghij")
   shorthands = games.map(game => "?abcdefghij {names[game.first]}{names[game.second]}")
-  seen = looks(shorthands.map(shorthand => shorthand[..]))
-  Sociogram(seen, names, date("2026-11-01").year_month(), Criteria { threshold: 1, minimum: 1 })
+  november(looks(shorthands.map(shorthand => shorthand[..])), names)
 }
 
 // The rows under a heading, with " | " between their cells.

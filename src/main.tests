@@ -10,14 +10,14 @@ const sample_notes: Str = embed "../sample/notes.txt"
 // The tests of the picture and the report start from the findings, so this joins them to the
 // command.
 test "the picture and the report both show the findings that the options ask for" with scenarios {
-  (options, day, threshold, minimum) = each(
-    ("", "2026-11-01", 25, 5),
-    ("--threshold 10 --min-observations 20", "2026-11-01", 10, 20),
-    ("--month 2026-10 --threshold 40", "2026-10-01", 40, 5),
+  (options, shown, threshold, minimum) = each(
+    ("", "2026-11", 25, 5),
+    ("--threshold 10 --min-observations 20", "2026-11", 10, 20),
+    ("--month 2026-10 --threshold 40", "2026-10", 40, 5),
   )
   register = attendance.parse(sample_attendance)
-  month = helpers.date(day).year_month()
-  roster = register.roster([helpers.date("2026-10-01").year_month(), month])
+  month = helpers.year_month(shown)
+  roster = register.roster([helpers.year_month("2026-10"), month])
   findings =
     Sociogram(notes.parse(sample_notes, register), roster, month, Criteria { threshold, minimum })
 

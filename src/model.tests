@@ -1,7 +1,7 @@
 // Compares the findings, from the text of the two files onward, with a plain reading of the rules.
 import random
 import ./attendance
-import ./helpers { date }
+import ./helpers
 import ./notes
 import ./report
 import ./sociogram { Sociogram }
@@ -60,7 +60,7 @@ fn findings(october: [Day], november: [Day], criteria: Criteria) -> Sociogram {
   write_month("2026-11", november, edit register_text, edit notes_text)
   write_month("2026-10", october, edit register_text, edit notes_text)
   observations = notes.parse(notes_text, attendance.parse(register_text))
-  Sociogram(observations, names, date("2026-11-01").year_month(), criteria)
+  helpers.november(observations, names, criteria)
 }
 
 test "the findings match a plain reading of the rules" (

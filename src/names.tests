@@ -1,12 +1,12 @@
 import ./attendance
 import ./daytime
-import ./helpers { date }
+import ./helpers { date, year_month }
 import ./mistakes { mistakes_in }
 import ./notes
 
 test "case, spacing and the way that an accent was typed don't make a second child" {
   register = attendance.parse("\u{feff}2026-11-02\tZoé  Oak\r\n2026-11-03 ZOE\u{301} oak, ash\r\n")
-  expect register.roster([date("2026-11-02").year_month()]) == ["ash", "Zoé Oak"]
+  expect register.roster([year_month("2026-11")]) == ["ash", "Zoé Oak"]
   expect register.find_child("zoé oak") == "Zoé Oak"
   expect register.find_child("Zoe Oak") is none
 }
@@ -14,7 +14,7 @@ test "case, spacing and the way that an accent was typed don't make a second chi
 test "a phone's curly apostrophe, or a pasted character that can't be seen, isn't a second child" {
   retyped = each("O’Oak", "O'Oak\u{200b}", "O'O\u{ad}ak")
   register = attendance.parse("2026-11-02 O'Oak\n2026-11-03 {retyped}")
-  expect register.roster([date("2026-11-02").year_month()]) == ["O'Oak"]
+  expect register.roster([year_month("2026-11")]) == ["O'Oak"]
   expect register.present_at(date("2026-11-03"), daytime.parse("9:30")) == ["O'Oak"]
 }
 
@@ -34,7 +34,7 @@ test "no invisible character in Unicode makes a child, alone or in a name" {
     if c.is_unsafe_to_print() {
       expect mistakes_in(text).size == 1
     } else {
-      expect attendance.parse(text).roster([date("2026-11-02").year_month()]) == ["Ash"]
+      expect attendance.parse(text).roster([year_month("2026-11")]) == ["Ash"]
     }
   }
 }
@@ -79,7 +79,7 @@ test "however their names are typed, each child stays one child, and two stay tw
   ]
   (plain, retyped) = (names.join(", "), names.map(name => in_attendance.of(name)).join(", "))
   register = attendance.parse("2026-11-02 {plain}\n2026-11-03 {retyped}")
-  expect register.roster([date("2026-11-01").year_month()]).sorted() == names.sorted()
+  expect register.roster([year_month("2026-11")]).sorted() == names.sorted()
   expect notes.parse("2026-11-03 9:30 {names.map(name => in_notes.of(name)).join(" / ")}", register)
     == notes.parse("2026-11-03 9:30 {names.join(" / ")}", attendance.parse("2026-11-03 {plain}"))
 }
@@ -88,7 +88,7 @@ test "however their names are typed, the children come in the same order" (typin
   names = ["Ah", "Aia", "Aib", "Aj", "O'Ash", "O'Oak", "O-Ash", "OAsh"]
   typed = List.filled_by(names.size, at => typings[at].of(names[at]))
   register = attendance.parse("2026-11-02 {typed.reversed().join(", ")}")
-  expect register.roster([date("2026-11-01").year_month()]).map(name => some(name))
+  expect register.roster([year_month("2026-11")]).map(name => some(name))
     == typed.map(name => register.find_child(unicode.words(name).join(" ")))
 }
 

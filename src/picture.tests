@@ -1,6 +1,6 @@
 import random
 import ./classes
-import ./helpers { Game, class_with, date, looks }
+import ./helpers { Game, class_with, date, lettered, looks, november, year_month }
 import ./drawing { Disc, Drawing }
 import ./observation { Activity, Observation }
 import ./sociogram { Child }
@@ -32,7 +32,7 @@ fn line_about(svg: Str, words: Str) -> Text {
 test "a new tie stands out from one that was kept, and from one that may be new" {
   all = looks(["ab c"], "2026-10-30") + looks(["abcd"])
   criteria = Criteria { threshold: 50, minimum: 1 }
-  svg = draw(Sociogram(all, ["a", "b", "c", "d"], date("2026-11-01").year_month(), criteria))
+  svg = draw(november(all, lettered("abcd"), criteria))
   (orange, solid) = (`stroke="#e2560d"`, `stroke-dasharray="none"`)
   styles = ["a and b", "a and c", "a and d"]
     .map(pair => line_about(svg, pair))
@@ -42,11 +42,7 @@ test "a new tie stands out from one that was kept, and from one that may be new"
 }
 
 test "a name can't add markup" {
-  month = Sociogram([], ["<b>&co"], date("2026-11-01").year_month(), Criteria {
-    threshold: 50,
-    minimum: 1,
-  })
-
+  month = november([], ["<b>&co"], Criteria { threshold: 50, minimum: 1 })
   expect draw(month).contains("&lt;b&gt;&amp;co")
 }
 
@@ -82,12 +78,6 @@ test "a class in which everyone is unknown isn't shown as having no ties" {
 
 // The tests from here on read the saved picture as the staff would, and compare it with the
 // findings.
-
-// Each letter is a child, and one game makes a tie.
-fn november(all: [Observation], letters: Str) -> Sociogram {
-  roster = letters.char_list().map(letter => "{letter}")
-  Sociogram(all, roster, date("2026-11-01").year_month(), Criteria { threshold: 1, minimum: 1 })
-}
 
 fn child_in(month: Sociogram, disc: Disc) -> Child {
   month.children.first_where(child => child.name == disc.name) else panic("who is {disc.name}?")
@@ -241,7 +231,7 @@ fn expect_lines_clear_of_others(shown: Drawing) {
 
 test "a tie is drawn around a child who sits between its two" {
   // Four children with three ties each are side by side on one ring.
-  month = november(looks(["abcd efgh ijkl"]), "abcdefghijkl")
+  month = november(looks(["abcd efgh ijkl"]), lettered("abcdefghijkl"))
   expect_lines_clear_of_others(Drawing(draw(month)))
 }
 
@@ -307,17 +297,14 @@ test "a chain of friends is drawn in neighboring wedges" {
 
 test "a child with many friends is drawn between the two closest" {
   games = ["ac", "ac", "ac", "ae", "ae", "ae", "ab", "ad", "af"].map(game => "?abcdef {game}")
-  month = november(looks(games.map(game => game[..])), "abcdef")
+  month = november(looks(games.map(game => game[..])), lettered("abcdef"))
   order = Drawing(draw(month)).wedges().join("")
   expect order.contains("cae") or order.contains("eac")
 }
 
 test "the top of the picture says which month it is, and how it was judged" {
   all = looks(["ab", "ab"], "2026-12-31") + looks(["ab", "a b", "ab"], "2027-01-04")
-  month = Sociogram(all, ["a", "b"], date("2027-01-01").year_month(), Criteria {
-    threshold: 40,
-    minimum: 1,
-  })
+  month = Sociogram(all, ["a", "b"], year_month("2027-01"), Criteria { threshold: 40, minimum: 1 })
 
   shown = Drawing(draw(month))
   header = shown.page.labels.filter(label => label.at.y < shown.center.y - shown.rings[0].outer)
@@ -378,7 +365,7 @@ test "no line or text is too faint, covered or struck through, and each name fit
 }
 
 test "the key explains the dashes, the thickness and the rings" {
-  shown = Drawing(draw(november(looks(["a b"], "2026-10-30") + looks(["ab"]), "ab")))
+  shown = Drawing(draw(november(looks(["a b"], "2026-10-30") + looks(["ab"]), lettered("ab"))))
   dashed = shown.key()[2].strokes[0]
   expect shown.entry_beside(dashed[0].mix(dashed[1], 0.5)).detail
     == "too few observations in October "
@@ -409,7 +396,7 @@ test "so does the picture of a large class" {
 }
 
 test "the page grows to hold a long list of unknown children" {
-  expect_true_picture(november(looks(["ab"]), "abcdefghijklmnopqrstuvwxyz"))
+  expect_true_picture(november(looks(["ab"]), lettered("abcdefghijklmnopqrstuvwxyz")))
 }
 
 test "a small group is outlined even if it comes after many variations on a large one" {
@@ -418,7 +405,7 @@ test "a small group is outlined even if it comes after many variations on a larg
       second => ["g", "h", "i"].map(third => first + second + third)
     )
   )
-  month = november(looks((variations + ["xyz"]).map(game => game[..])), "abcdefghixyz")
+  month = november(looks((variations + ["xyz"]).map(game => game[..])), lettered("abcdefghixyz"))
   shown = Drawing(draw(month))
   expect month.groups.size == 28
   expect Set.of(shown.outlines().flat_map(outline => shown.children_inside(outline))).size == 12
@@ -429,7 +416,7 @@ test "a small group is outlined even if it comes after many variations on a larg
 fn one_group(roster: [Text]) -> Sociogram {
   present = Map.of(roster, name => (name, Activity.playing(0)))
   seen = [Observation { date: date("2026-11-02"), present }]
-  Sociogram(seen, roster, date("2026-11-01").year_month(), Criteria { threshold: 1, minimum: 1 })
+  november(seen, roster)
 }
 
 test "names in capitals fit their discs, and aren't cut off at the edge of the page" {
@@ -451,7 +438,7 @@ fn groups_around(name: Str, group_count: Size) -> Sociogram {
   })
 
   roster = Set.of(games.flat_map(game => game)).keys()
-  Sociogram(seen, roster, date("2026-11-01").year_month(), Criteria { threshold: 1, minimum: 1 })
+  november(seen, roster)
 }
 
 test "the badges of a child who is in six groups don't cover their name" {

@@ -1,12 +1,11 @@
-import ./helpers { date, looks }
+import ./helpers { lettered, looks, year_month }
 
-fn november(all: [Observation]) -> Sociogram {
-  month = date("2026-11-01").year_month()
-  Sociogram(all, ["a", "b", "c", "d"], month, Criteria { threshold: 50, minimum: 2 })
+fn of_four_children(all: [Observation]) -> Sociogram {
+  helpers.november(all, lettered("abcd"), Criteria { threshold: 50, minimum: 2 })
 }
 
 test "only the chosen month's observations count" {
-  month = november(
+  month = of_four_children(
     looks(["ab c ?d", "ab c d", "a bc"])
       + looks(["cd", "cd"], "2026-12-01")
       + looks(["cd", "cd"], "2025-11-30")
@@ -18,7 +17,7 @@ test "only the chosen month's observations count" {
 }
 
 test "a child with no ties still has a closest playmate, if they ever had company" {
-  month = november(looks(["ab c d", "ab c d", "a bc d"]))
+  month = of_four_children(looks(["ab c d", "ab c d", "a bc d"]))
   expect month.children.map(child => child.closest?.name else "nobody") == ["b", "a", "b", "nobody"]
 }
 
@@ -27,7 +26,7 @@ fn changes(pairs: [Pair]) -> List<(Int, Int, Change)> {
 }
 
 test "a tie is new only if the previous month shows that it wasn't one" {
-  month = november(looks(["ab c", "ab c"], "2026-10-31") + looks(["abcd", "abcd"]))
+  month = of_four_children(looks(["ab c", "ab c"], "2026-10-31") + looks(["abcd", "abcd"]))
   expect changes(month.ties) == [
     (0, 1, :kept),
     (0, 2, :new),
@@ -39,17 +38,17 @@ test "a tie is new only if the previous month shows that it wasn't one" {
 }
 
 test "a tie doesn't fade because one of the pair was away" {
-  month = november(looks(["ab cd", "ab cd"], "2026-10-01") + looks(["a b c", "a b c"]))
+  month = of_four_children(looks(["ab cd", "ab cd"], "2026-10-01") + looks(["a b c", "a b c"]))
   expect month.ties.is_empty()
   expect changes(month.faded) == [(0, 1, :faded)]
 }
 
 test "a month after a gap isn't compared with an older one" {
-  month = november(looks(["a b", "a b"], "2026-09-30") + looks(["ab", "ab"]))
+  month = of_four_children(looks(["a b", "a b"], "2026-09-30") + looks(["ab", "ab"]))
   expect changes(month.ties) == [(0, 1, :not_compared)]
 }
 
 test "the month before January is December" {
   all = looks(["a"], "2026-12-31") + looks(["b"], "2027-12-01") + looks(["c"], "2027-01-01")
-  expect in_month_before(all, date("2027-01-09").year_month()) == all[..1]
+  expect in_month_before(all, year_month("2027-01")) == all[..1]
 }

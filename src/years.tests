@@ -3,7 +3,7 @@ import random { Rng }
 import time
 import ./attendance
 import ./concerns { Concerns }
-import ./helpers { date }
+import ./helpers { year_month }
 import ./notes
 import ./overview { Overview }
 import ./ties { Criteria }
@@ -29,7 +29,7 @@ const names: List<Text> = [
 pub fn from_seed(seed: Int) -> Year {
   var rng = random.new(seed)
   roster = rng.sample(names, rng.between(1, names.size))
-  calendar = date("2026-08-01").year_month().through(date("2027-05-01").year_month())
+  calendar = year_month("2026-08").through(year_month("2027-05"))
   chosen = rng.sample(calendar, rng.between(1, 8)).sorted()
   last = chosen[max(rng.below(chosen.size), rng.below(chosen.size))]
   Year {
