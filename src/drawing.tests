@@ -59,6 +59,12 @@ fn name_in(page: Page, disc: Circle) -> Text {
   )
 }
 
+// All that can be read on the page or in a shape's tooltip, with a line for each piece of text.
+pub fn Drawing.words(self) -> Text {
+  styles = @page.circles.map(circle => circle.style) + @page.lines.map(line => line.style)
+  (@page.labels.map(label => label.text) + styles.map(style => style.get("title"))).join("\n")
+}
+
 pub fn Drawing.distance(self, disc: Disc) -> F64 { (disc.circle.center - @center).length() }
 
 // Returns none unless the whole disc is on one ring.

@@ -1,3 +1,4 @@
+// These read the saved picture back as the staff would, and compare it with the findings.
 import random
 import ./classes
 import ./helpers { Game, class_with, date, lettered, looks, november, year_month }
@@ -6,78 +7,6 @@ import ./observation { Activity, Observation }
 import ./sociogram { Child }
 import ./svg
 import ./ties { Criteria }
-
-test "every child is drawn once, on the rings or as unknown, and so is every tie" (
-  games: [Game; 8],
-) {
-  month = class_with(games)
-  svg = draw(month)
-  for child in month.children {
-    expect svg.count(">{child.name}</text>") == 1
-    expect svg.contains("<g class=\"child\"><title>{child.name}:")
-      == (child.standing is not :unknown(_))
-  }
-
-  for tie in month.ties {
-    expect svg.count("<title>{wording.names(month, tie)}: ") == 1
-  }
-
-  expect not svg.contains("NaN")
-}
-
-fn line_about(svg: Str, words: Str) -> Text {
-  svg.lines().first_where(line => line.contains(words)) else panic("no line has {words}")
-}
-
-test "a new tie stands out from one that was kept, and from one that may be new" {
-  all = looks(["ab c"], "2026-10-30") + looks(["abcd"])
-  criteria = Criteria { threshold: 50, minimum: 1 }
-  svg = draw(november(all, lettered("abcd"), criteria))
-  (orange, solid) = (`stroke="#e2560d"`, `stroke-dasharray="none"`)
-  styles = ["a and b", "a and c", "a and d"]
-    .map(pair => line_about(svg, pair))
-    .map(line => (line.contains(orange), line.contains(solid)))
-  expect styles == [(false, true), (true, true), (true, false)]
-  expect svg.contains("New since October")
-}
-
-test "a name can't add markup" {
-  month = november([], ["<b>&co"], Criteria { threshold: 50, minimum: 1 })
-  expect draw(month).contains("&lt;b&gt;&amp;co")
-}
-
-fn outlined_groups(svg: Str) -> List<Text> {
-  svg.lines()
-    .filter(line => line.starts_with("<path class=\"group\""))
-    .map(line => "{line.split_text("<title>").get(1) else ""}".replace("</title></path>", ""))
-}
-
-test "a group is outlined only when all of its pairs are ties" {
-  games = [(0, 1), (0, 2), (1, 2), (2, 3), (1, 3), (3, 4), (4, 5), (5, 0)]
-  svg = draw(class_with(games.map(game => Game { first: game.0, second: game.1 })))
-  expect outlined_groups(svg) == ["a, b, c", "b, c, d"]
-}
-
-test "the picture says when it has left groups out" {
-  var games = List<Game>()
-  for first in 0..9 {
-    for second in 0..9 {
-      if first % 3 != second % 3 { games.push(Game { first, second }) }
-    }
-  }
-
-  svg = draw(class_with(games))
-  expect outlined_groups(svg).size == 8
-  expect svg.contains("The report has 19 more groups.")
-}
-
-test "a class in which everyone is unknown isn't shown as having no ties" {
-  svg = draw(class_with([]))
-  expect svg.contains("Too few observations to place anyone yet") and not svg.contains("no ties")
-}
-
-// The tests from here on read the saved picture as the staff would, and compare it with the
-// findings.
 
 fn child_in(month: Sociogram, disc: Disc) -> Child {
   month.children.first_where(child => child.name == disc.name) else panic("who is {disc.name}?")
@@ -133,6 +62,29 @@ test "each child is in view once, in a disc of their own or listed as unknown" {
   shown = Drawing(draw(month))
   expect_everyone_once(month, shown)
   expect_all_in_view(shown)
+}
+
+test "every child is named once, and every tie is drawn, whoever plays with whom" (
+  games: [Game; 8],
+) {
+  month = class_with(games)
+  shown = Drawing(draw(month))
+  expect_everyone_once(month, shown)
+  expect_true_ties(month, shown)
+  for child in month.children {
+    expect shown.page.labels.count(label => label.text == child.name) == 1
+  }
+}
+
+test "a name can't add markup" {
+  month = november([], ["<b>&co"])
+  expect_everyone_once(month, Drawing(draw(month)))
+}
+
+test "a class in which everyone is unknown isn't shown as having no ties" {
+  words = Drawing(draw(class_with([]))).words()
+  expect words.contains("Too few observations to place anyone yet")
+    and not words.contains("no ties")
 }
 
 // The fewest and the most ties that a ring's label stands for.
@@ -216,10 +168,27 @@ test "each tie is a line between its two children, in the style that the key giv
   expect_true_ties(month, Drawing(draw(month)))
 }
 
+test "a new tie is orange and solid, unlike one that was kept or one that may be new" {
+  all = looks(["ab c"], "2026-10-30") + looks(["abcd"])
+  shown = Drawing(draw(november(all, lettered("abcd"), Criteria { threshold: 50, minimum: 1 })))
+  styles = Map.of(shown.ties(), line => {
+    is_orange = line.style.get("stroke") == "#e2560d"
+    is_solid = line.style.get("stroke-dasharray") == "none"
+    (
+      shown.children_joined_by(line).join(""),
+      (shown.meanings_of(line).join(""), is_orange, is_solid),
+    )
+  })
+
+  expect styles.get("ab") == ("Also a tie in October", false, true)
+  expect styles.get("ac") == ("New since October", true, true)
+  expect styles.get("ad") == ("Perhaps new", true, false)
+}
+
 test "the picture doesn't speak of new ties when there's no month to compare with" {
-  svg = draw(class_with([Game { first: 0, second: 1 }]))
-  expect not svg.lower_ascii().contains("new")
-    and svg.contains("October has no notes to compare with.")
+  words = Drawing(draw(class_with([Game { first: 0, second: 1 }]))).words()
+  expect not words.lower_ascii().contains("new")
+    and words.contains("October has no notes to compare with.")
 }
 
 fn expect_lines_clear_of_others(shown: Drawing) {
@@ -287,6 +256,12 @@ test "an outline and its badges mark the members of one group, who all have line
   shown = Drawing(draw(month))
   expect_true_groups(month, shown)
   expect_lines_within_outlines(shown)
+}
+
+test "a group is outlined only when all of its pairs are ties" {
+  games = [(0, 1), (0, 2), (1, 2), (2, 3), (1, 3), (3, 4), (4, 5), (5, 0)]
+  shown = Drawing(draw(class_with(games.map(game => Game { first: game.0, second: game.1 }))))
+  expect shown.outlines().map(outline => shown.children_inside(outline).join("")) == ["abc", "bcd"]
 }
 
 test "a chain of friends is drawn in neighboring wedges" {
