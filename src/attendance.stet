@@ -2,6 +2,7 @@
 //
 //     2026-11-02 Alder, Birch, Fern (until 12:00), Moss (from 10:30)
 import time
+import ./calendar
 import ./daytime { Daytime }
 import ./entries
 import ./mistakes { Problem }
@@ -132,7 +133,7 @@ pub fn Attendance.roster(self, months: [time.YearMonth]) -> List<Text> {
 pub fn Attendance.report_roster(self, month: time.YearMonth) -> List<Text> {
   claim every child in @roster([month]) { result.has(child) }
 
-  @roster([month, month.plus_months(-1) else month])
+  @roster([month, calendar.month_before(month) else month])
 }
 
 // Lists the months from `first` to `last` that have attendance, oldest first.

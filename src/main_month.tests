@@ -352,6 +352,12 @@ test "January is compared with December, in the report and in the picture" with 
   })
 }
 
+test "so is the very first January, though no December can have notes" with scenarios {
+  printed = run_on("0000-01-03 Alder", "0000-01-03 9:30 Alder").stdout
+  expect printed.starts_with("Playmate circles, January 0\n1 observation.")
+  expect printed.contains("December has no notes to compare with.")
+}
+
 test "a tie is perhaps new after a month with too few observations to judge anyone" with scenarios {
   october = ["2026-10-29", "2026-10-30"]
   here = daily(october, ["Alder, Birch"]) + daily(november_week, ["Alder, Birch"])

@@ -1,5 +1,6 @@
 // What a teacher saw in one look around, and what can be counted from many such looks.
 import time
+import ./calendar
 
 // What the notes say of a child who was present. Children who were playing together have the same
 // number, and a child who was playing alone has a number that nobody else has.
@@ -12,6 +13,22 @@ pub data Observation { date: time.Date, present: Map<Text, Activity> }
 pub data Tally { together: Size, chances: Size } where together <= chances
 
 pub fn Observation.is_noted(self, child: Str) -> Bool { @present.get(child) is some(:playing(_)) }
+
+pub fn in_month(all: [Observation], month: time.YearMonth) -> List<Observation> {
+  claim result
+    == all.filter(each => each.date.year == month.year and each.date.month == month.month)
+
+  all.filter(each => each.date.year_month() == month)
+}
+
+pub fn in_month_before(all: [Observation], month: time.YearMonth) -> List<Observation> {
+  claim result == all.filter(
+    each => each.date.year * 12 + each.date.month == month.year * 12 + month.month - 1
+  )
+
+  before = calendar.month_before(month) else return []
+  in_month(all, before)
+}
 
 pub fn times_present(observations: [Observation], child: Str) -> Size {
   observations.count(each => each.present.has(child))

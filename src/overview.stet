@@ -2,9 +2,9 @@
 import time
 import ./attendance { Attendance }
 import ./concerns { Concerns }
-import ./observation { Observation, times_alone, times_noted, times_present }
+import ./observation { Observation, in_month, times_alone, times_noted, times_present }
 import ./record { Record }
-import ./sociogram { Sociogram, in_month }
+import ./sociogram { Sociogram }
 import ./standing
 import ./ties { Criteria, judge }
 

@@ -1,7 +1,9 @@
 // Gathers all that's known about one month. The report and the picture both show one of these.
 import time
 import ./groups
-import ./observation { Observation, Tally, tally, times_noted, times_present }
+import ./observation {
+  Observation, Tally, in_month, in_month_before, tally, times_noted, times_present,
+}
 import ./standing { Standing }
 import ./ties { Change, Criteria, judge }
 
@@ -28,21 +30,6 @@ pub data Sociogram {
   ties: List<Pair>,
   faded: List<Pair>,
   groups: List<List<Size>>,  // Their members are positions in `children` too.
-}
-
-pub fn in_month(all: [Observation], month: time.YearMonth) -> List<Observation> {
-  claim result
-    == all.filter(each => each.date.year == month.year and each.date.month == month.month)
-
-  all.filter(each => each.date.year_month() == month)
-}
-
-pub fn in_month_before(all: [Observation], month: time.YearMonth) -> List<Observation> {
-  claim result == all.filter(
-    each => each.date.year * 12 + each.date.month == month.year * 12 + month.month - 1
-  )
-
-  all.filter(each => each.date.year_month().months_until(month) == 1)
 }
 
 pub fn Sociogram.new(

@@ -1,4 +1,4 @@
-import ./helpers { lettered, looks, year_month }
+import ./helpers { lettered, looks }
 
 fn of_four_children(all: [Observation]) -> Sociogram {
   helpers.november(all, lettered("abcd"), Criteria { threshold: 50, minimum: 2 })
@@ -46,9 +46,4 @@ test "a tie doesn't fade because one of the pair was away" {
 test "a month after a gap isn't compared with an older one" {
   month = of_four_children(looks(["a b", "a b"], "2026-09-30") + looks(["ab", "ab"]))
   expect changes(month.ties) == [(0, 1, :not_compared)]
-}
-
-test "the month before January is December" {
-  all = looks(["a"], "2026-12-31") + looks(["b"], "2027-12-01") + looks(["c"], "2027-01-01")
-  expect in_month_before(all, year_month("2027-01")) == all[..1]
 }

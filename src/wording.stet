@@ -1,6 +1,7 @@
 // Phrases that a month's report shares with its picture, and an overview with its chart, so that
 // what's printed and what's drawn always agree.
 import time
+import ./calendar
 import ./observation { Tally }
 import ./overview { History, Overview }
 import ./record { Record }
@@ -8,11 +9,12 @@ import ./sociogram { Child, Pair, Sociogram }
 import ./standing { Doubt, Standing }
 import ./ties { Criteria }
 
-fn month_and_year(month: time.YearMonth) -> Text {
-  "{time.month_names[month.month - 1]} {month.year}"
-}
+fn month_and_year(month: time.YearMonth) -> Text { "{calendar.month_name(month)} {month.year}" }
 
-pub fn previous_month(month: Sociogram) -> Str { time.month_names[(month.month.month + 10) % 12] }
+// The calendar's very first month has none before it, but it's a January.
+pub fn previous_month(month: Sociogram) -> Str {
+  calendar.month_before(month.month).map(before => calendar.month_name(before)) else "December"
+}
 
 // A title and the two lines below it, which say what is shown and how it was judged.
 pub data Opening { title: Text, details: [Text; 2] }
