@@ -5,7 +5,7 @@ import ./helpers { rows_under, year_month }
 import ./report
 import ./svg { Bounds, Label, Page, Rect }
 import ./ties { Criteria }
-import ./years { Look, Month, Year }
+import ./years { Look, MonthOfPlay, Year }
 
 data Cell { box: Rect, label: Label }
 
@@ -153,7 +153,7 @@ test "the chart of any year shows its overview" (seed: u32) {
   expect_true_chart(years.from_seed(seed))
 }
 
-fn year_of(months: [Month], minimum: ties.Minimum = 1) -> Year {
+fn year_of(months: [MonthOfPlay], minimum: ties.Minimum = 1) -> Year {
   (since, last) = (months[0].month, months[months.size - 1].month)
   Year { months, since, last, criteria: Criteria { threshold: 1, minimum } }
 }
@@ -161,17 +161,17 @@ fn year_of(months: [Month], minimum: ties.Minimum = 1) -> Year {
 const calendar = year_month("2026-09").through(year_month("2027-08"))
 
 // Two children play together if their positions add up to enough, which gives every count of ties.
-fn staircase(month: time.YearMonth, came: [Text]) -> Month {
+fn staircase(month: time.YearMonth, came: [Text]) -> MonthOfPlay {
   looks = List.filled_by(came.size / 2, at => Look {
     here: came,
     games: [[came[at]] + came[came.size - 1 - at..]],
   })
 
-  Month { month, came, looks }
+  MonthOfPlay { month, came, looks }
 }
 
-fn all_alone(month: time.YearMonth, came: [Text]) -> Month {
-  Month { month, came, looks: [Look { here: came, games: came.map(child => [child]) }] }
+fn all_alone(month: time.YearMonth, came: [Text]) -> MonthOfPlay {
+  MonthOfPlay { month, came, looks: [Look { here: came, games: came.map(child => [child]) }] }
 }
 
 test "so does that of 40 children with long names and long remarks, over 12 months" {
@@ -196,7 +196,7 @@ test "names made of any one letter fit, however wide it is" {
 
 test "the opening lines fit a chart of one child and one month" {
   expect_true_chart(
-    year_of([Month { month: calendar[0], came: ["I"], looks: [] }], Int.max_value())
+    year_of([MonthOfPlay { month: calendar[0], came: ["I"], looks: [] }], Int.max_value())
   )
 }
 
@@ -205,10 +205,10 @@ test "a child who is taken off the list to watch goes among the others, with no 
     (["Ash", "Birch", "Fern", "Moss"], ["Ash", "Fern", "Moss"])
   together = Look { here: everyone, games: [everyone] }
   birch_alone = Look { here: everyone, games: [others, ["Birch"]] }
-  first = Month { month: calendar[0], came: everyone, looks: [together, birch_alone] }
-  second = Month { month: calendar[1], came: others, looks: [] }
+  first = MonthOfPlay { month: calendar[0], came: everyone, looks: [together, birch_alone] }
+  second = MonthOfPlay { month: calendar[1], came: others, looks: [] }
   moss_alone = Look { here: others, games: [["Ash", "Fern"], ["Moss"]] }
-  third = Month { month: calendar[2], came: others, looks: [moss_alone] }
+  third = MonthOfPlay { month: calendar[2], came: others, looks: [moss_alone] }
 
   expect read_grid(svg.read(draw(year_of([first, second]).overview())))[0]
     == "Birch | 3 | - | alone 1 of 2 in 2026-09; last here in 2026-09"
@@ -216,7 +216,7 @@ test "a child who is taken off the list to watch goes among the others, with no 
     == ["Ash | 3 | ? | 1 | ", "Birch | 3 | - | - | ", "Fern | 3 | ? | 1 | "]
 
   // With Birch off it and Moss not yet on it, there's no list, and so no heading.
-  nobody = year_of([first, second, Month { ..third, looks: [] }])
+  nobody = year_of([first, second, MonthOfPlay { ..third, looks: [] }])
   expect nobody.overview().to_watch().is_empty()
   expect_true_chart(nobody)
 }

@@ -55,16 +55,18 @@ fn month_of_play(edit rng: Rng, day: Str, roster: [Text], clubs: [Club]) -> List
 }
 
 test "the usual classes have every kind of finding" {
-  months = List.filled_by(usual_count, seed => from_seed(seed))
-  standings = months.flat_map(month => month.children.map(child => child.standing))
-  changes = months.flat_map(month => (month.ties + month.faded).map(pair => pair.change))
+  usual = List.filled_by(usual_count, seed => from_seed(seed))
+  standings = usual.flat_map(findings => findings.children.map(child => child.standing))
+  changes = usual.flat_map(findings => (findings.ties + findings.faded).map(pair => pair.change))
   expect standings.has(:isolated) and standings.any(standing => standing.tie_count() > 8)
   expect standings.has(:unknown(:seldom_noted)) and standings.has(:unknown(:few_chances))
   expect ties.Change.all.all(change => changes.has(change))
-  expect months.any(month => month.groups.size > 8)
-  expect months.any(month => {
-    month.children.any(child => child.standing == :isolated and not child.unjudged_ties.is_empty())
+  expect usual.any(findings => findings.groups.size > 8)
+  expect usual.any(findings => {
+    findings.children.any(
+      child => child.standing == :isolated and not child.unjudged_ties.is_empty()
+    )
   })
 
-  expect months.any(month => month.children.all(child => child.standing is :unknown(_)))
+  expect usual.any(findings => findings.children.all(child => child.standing is :unknown(_)))
 }

@@ -49,11 +49,11 @@ fn fits(disc: F64, name: Str, badge_count: Size) -> Bool {
 }
 
 // The smallest radius that suits all of these children.
-fn disc_to_fit(month: Sociogram, children: [Size], outlined: [Size]) -> F64 {
+fn disc_to_fit(findings: Sociogram, children: [Size], outlined: [Size]) -> F64 {
   var disc = smallest_disc
   while not children.all(child => {
-    badge_count = outlined.count(group => month.groups[group].has(child))
-    fits(disc, month.children[child].name, badge_count)
+    badge_count = outlined.count(group => findings.groups[group].has(child))
+    fits(disc, findings.children[child].name, badge_count)
   }) {
     disc += 1.0
   }
@@ -82,27 +82,27 @@ fn Layout.spare_angle(self, occupied: [Int]) -> F64 {
   tau - @wedge_needed(0) - occupied.sum(ring => @wedge_needed(ring))
 }
 
-fn seating_order(month: Sociogram) -> List<Size> {
-  claim every index, child in month.children {
+fn seating_order(findings: Sociogram) -> List<Size> {
+  claim every index, child in findings.children {
     result.count_of(index) == if child.standing is :unknown(_) { 0 } else { 1 }
   }
 
-  everyone: List<Size> = List.filled_by(month.children.size, child => child)
-  known = everyone.filter(child => month.children[child].standing is not :unknown(_))
-  bonds = month.ties.map(tie => Bond {
+  everyone: List<Size> = List.filled_by(findings.children.size, child => child)
+  known = everyone.filter(child => findings.children[child].standing is not :unknown(_))
+  bonds = findings.ties.map(tie => Bond {
     first: tie.first,
     second: tie.second,
     strength: tie.tally.percent(),
   })
 
-  seating.arrange(month.children.size, known, bonds)
+  seating.arrange(findings.children.size, known, bonds)
 }
 
 // `outlined` has the positions of the groups whose members get a badge.
-pub fn Layout.new(month: Sociogram, outlined: [Size]) -> Layout {
-  claim result.seats.map(seat => seat.child) == seating_order(month)
+pub fn Layout.new(findings: Sociogram, outlined: [Size]) -> Layout {
+  claim result.seats.map(seat => seat.child) == seating_order(findings)
   claim every seat in result.seats {
-    match month.children[seat.child].standing {
+    match findings.children[seat.child].standing {
       :tied(count) => seat.ring == result.rings.ring_for(count)
       else => seat.ring == result.rings.last
     }
@@ -112,24 +112,24 @@ pub fn Layout.new(month: Sociogram, outlined: [Size]) -> Layout {
   // farther out, and the ring that says "no ties" has only the isolated children.
   claim every seat in result.seats {
     0 <= seat.ring <= result.rings.last
-      and (seat.ring == result.rings.last) == (month.children[seat.child].standing == :isolated)
+      and (seat.ring == result.rings.last) == (findings.children[seat.child].standing == :isolated)
   }
 
   claim every a in result.seats {
     every b in result.seats {
-      if month.children[a.child].standing is :tied(more)
-          and month.children[b.child].standing is :tied(fewer)
+      if findings.children[a.child].standing is :tied(more)
+          and findings.children[b.child].standing is :tied(fewer)
           and more >= fewer {
         a.ring <= b.ring
       }
     }
   }
 
-  order = seating_order(month)
-  tie_counts = order.map(child => month.children[child].standing.tie_count())
+  order = seating_order(findings)
+  tie_counts = order.map(child => findings.children[child].standing.tie_count())
   rings = Rings(tie_counts.max() else 0)
   occupied = tie_counts.map(count => rings.ring_for(count))
-  disc = disc_to_fit(month, order, outlined)
+  disc = disc_to_fit(findings, order, outlined)
 
   // The rings widen until there's room for everyone, so that no two discs can overlap.
   var layout = Layout { rings, disc, inner_orbit: 2.5 * disc, seats: [] }

@@ -3,23 +3,23 @@ import ./helpers { Game, class_with }
 test "more ties are never farther from the center, and discs keep their distance" (
   games: [Game; 14],
 ) {
-  month = class_with(games)
-  layout = Layout(month, [])
+  findings = class_with(games)
+  layout = Layout(findings, [])
   for a in layout.seats {
     expect a.center.length() + layout.disc < layout.outer_edge(a.ring)
     expect 0.0 < a.start < a.end < tau
     for b in layout.seats {
       if a.child == b.child { continue }
       expect (a.center - b.center).length() >= 2.0 * (layout.disc + margin) - 0.001
-      if ties_of(month, a.child) >= ties_of(month, b.child) {
+      if ties_of(findings, a.child) >= ties_of(findings, b.child) {
         expect a.center.length() <= b.center.length() + 0.001
       }
     }
   }
 }
 
-fn ties_of(month: Sociogram, child: Size) -> Int {
-  month.ties.count(tie => tie.first == child or tie.second == child)
+fn ties_of(findings: Sociogram, child: Size) -> Int {
+  findings.ties.count(tie => tie.first == child or tie.second == child)
 }
 
 test "an isolated child is on the outer ring, and an unknown one is on none" {

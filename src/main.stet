@@ -115,9 +115,9 @@ fn run(options: Options) {
       }
     }
 
-    findings = Overview(observations, register, register.months_from(since, month), criteria)
-    save_picture_if_asked(options, () => chart.draw(findings))
-    print_report(report.write_overview(findings))
+    span = Overview(observations, register, register.months_from(since, month), criteria)
+    save_picture_if_asked(options, () => chart.draw(span))
+    print_report(report.write_overview(span))
   } else {
     findings = Sociogram(observations, register.report_roster(month), month, criteria)
     save_picture_if_asked(options, () => picture.draw(findings))

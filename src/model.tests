@@ -55,7 +55,7 @@ fn is_tie(days: [Day], a: Int, b: Int, threshold: Int, minimum: Int) -> Bool? {
   shared(days, a, b) * 100 >= threshold * chances(days, a, b)
 }
 
-fn findings(october: [Day], november: [Day], criteria: Criteria) -> Sociogram {
+fn findings_from(october: [Day], november: [Day], criteria: Criteria) -> Sociogram {
   var register_text = "", notes_text = ""
   write_month("2026-11", november, edit register_text, edit notes_text)
   write_month("2026-10", october, edit register_text, edit notes_text)
@@ -69,7 +69,7 @@ test "the findings match a plain reading of the rules" (
   threshold: Threshold,
   minimum: Minimum,
 ) {
-  month = findings(october, november, Criteria { threshold, minimum })
+  findings = findings_from(october, november, Criteria { threshold, minimum })
 
   var expected = List<Text>(), faded = List<Text>(), tie_counts = [0; 4]
   for a in 0..4 {
@@ -92,11 +92,11 @@ test "the findings match a plain reading of the rules" (
     }
   }
 
-  expect month.ties.map(tie => {
+  expect findings.ties.map(tie => {
     "{tie.first}-{tie.second} {tie.tally.together}/{tie.tally.chances} {tie.change.name}"
   }) == expected
 
-  expect month.faded.map(pair => {
+  expect findings.faded.map(pair => {
     "{pair.first}-{pair.second} {pair.previous.together} to {pair.tally.together}"
   }) == faded
 
@@ -106,9 +106,9 @@ test "the findings match a plain reading of the rules" (
     members.all(a => members.all(b => a == b or is_tie(november, a, b, threshold, minimum) == true))
   })
 
-  expect month.groups == if groups.has([0, 1, 2, 3]) { groups[..1] } else { groups[..] }
+  expect findings.groups == if groups.has([0, 1, 2, 3]) { groups[..1] } else { groups[..] }
 
-  for a, child in month.children {
+  for a, child in findings.children {
     others = [0, 1, 2, 3].filter(b => b != a and chances(november, a, b) > 0)
     is_isolated = others.any(b => is_tie(november, a, b, threshold, minimum) == false)
       and others.all(b => match is_tie(november, a, b, threshold, minimum) {
@@ -139,10 +139,10 @@ test "an isolated child's row names just those of last month's ties that can't b
   var rng = random.new(each(0..400))
   (october, november) = (draw_days(edit rng, 16), draw_days(edit rng, 6))
   (threshold, minimum) = (rng.between(1, 50), rng.between(1, 3))
-  month = findings(october, november, Criteria { threshold, minimum })
+  findings = findings_from(october, november, Criteria { threshold, minimum })
 
   var expected = List<Text>()
-  for a, child in month.children {
+  for a, child in findings.children {
     friends = [0, 1, 2, 3]
       .filter(b => b != a and is_tie(october, a, b, threshold, minimum) == true)
       .filter(b => is_tie(november, a, b, threshold, minimum) is none)
@@ -152,7 +152,7 @@ test "an isolated child's row names just those of last month's ties that can't b
     expected.push("{child.name}; October's {noun} with {friends.join(", ")} can't be judged")
   }
 
-  remarks = report.write(month).lines().filter_map(line => {
+  remarks = report.write(findings).lines().filter_map(line => {
     (row, remark) = line.cut(';')
     "{try row.words().first()};{try remark}"
   })

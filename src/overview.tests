@@ -5,10 +5,10 @@ import ./helpers { rows_under }
 import ./notes
 import ./report
 import ./sociogram { Sociogram }
-import ./years { Month, Year }
+import ./years { MonthOfPlay, Year }
 
 // A month of the span, with its own report.
-data Reported { play: Month, printed: Text }
+data Reported { play: MonthOfPlay, printed: Text }
 
 fn monthly_reports(year: Year) -> List<Reported> {
   (register_text, notes_text) = year.files()

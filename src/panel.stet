@@ -19,11 +19,11 @@ const symbol_width = 42.0
 const wrap_width = 270.0
 const row_height = 17.0
 
-pub fn Panel.new(month: Sociogram, outlined: [Outlined]) -> Panel {
+pub fn Panel.new(findings: Sociogram, outlined: [Outlined]) -> Panel {
   var panel = Panel {}
-  panel.add_unknown_children(month)
-  panel.add_groups(month, outlined)
-  panel.add_key(month)
+  panel.add_unknown_children(findings)
+  panel.add_groups(findings, outlined)
+  panel.add_key(findings)
   panel
 }
 
@@ -59,38 +59,38 @@ fn Panel.add_text(edit self, text: Str, color: Str) {
   }
 }
 
-fn Panel.add_unknown_children(edit self, month: Sociogram) {
-  if not month.children.any(child => child.standing is :unknown(_)) { return }
+fn Panel.add_unknown_children(edit self, findings: Sociogram) {
+  if not findings.children.any(child => child.standing is :unknown(_)) { return }
 
   symbol: Html = """
     <circle class="unknown" r="12" fill="#ffffff" stroke="{faint_ink}" stroke-dasharray="3 3"/><text y="4.5" text-anchor="middle" fill="{faint_ink}">?</text>
     """
   @add_heading("Unknown: too few observations")
-  for child in month.children {
+  for child in findings.children {
     if child.standing is :unknown(doubt) {
       @add_entry(symbol, child.name, wording.why_unknown(child, doubt))
     }
   }
 }
 
-fn Panel.add_groups(edit self, month: Sociogram, outlined: [Outlined]) {
+fn Panel.add_groups(edit self, findings: Sociogram, outlined: [Outlined]) {
   if outlined.is_empty() { return }
 
   @add_heading("Groups in which every pair is a tie")
   for each in outlined {
-    @add_entry(pens.badge(each, vec2(0.0, 0.0)), wording.members(month, each.group))
+    @add_entry(pens.badge(each, vec2(0.0, 0.0)), wording.members(findings, each.group))
   }
 
-  left_out = month.groups.size - outlined.size
+  left_out = findings.groups.size - outlined.size
   if left_out > 0 {
     @add_entry("", "", "The report has {left_out.with_noun("more group", "more groups")}.")
   }
 }
 
-fn Panel.add_key(edit self, month: Sociogram) {
-  previous = wording.previous_month(month)
+fn Panel.add_key(edit self, findings: Sociogram) {
+  previous = wording.previous_month_name(findings)
   @add_heading("Ties")
-  if month.previous_observation_count == 0 {
+  if findings.previous_observation_count == 0 {
     @add_line(:not_compared, "Plays together")
   } else {
     @add_line(:kept, "Also a tie in {previous}")

@@ -1,4 +1,4 @@
-// Draws a month as an SVG.
+// Draws a month's findings as an SVG.
 import markup
 import vectors { vec2 }
 import ./curves
@@ -15,28 +15,28 @@ import ./wording
 const header_height = 112.0
 const smallest_radius = 170.0  // With the panel, this leaves room for the header's text.
 
-pub fn draw(month: Sociogram) -> Text {
-  chosen = groups.choose_to_draw(month.groups, group_colors.size)
-  plan = Layout(month, chosen)
+pub fn draw(findings: Sociogram) -> Text {
+  chosen = groups.choose_to_draw(findings.groups, group_colors.size)
+  plan = Layout(findings, chosen)
   outlined =
     List.filled_by(chosen.size, at => Outlined { group: chosen[at], color: group_colors[at] })
-  side = Panel(month, outlined)
+  side = Panel(findings, outlined)
   radius = max(plan.outer_edge(plan.rings.last), smallest_radius)
   side_left = 2.0 * (border + radius)
   contents: Html = """
     <g transform="translate({number(border + radius)} {number(header_height + radius)})">
     {draw_rings(plan)}{plan.seats.map(seat => draw_wedge(plan, seat))}
-    {draw_outlines(month, plan, outlined)}
-    {month.ties.map(tie => draw_tie(month, plan, tie))}
+    {draw_outlines(findings, plan, outlined)}
+    {findings.ties.map(tie => draw_tie(findings, plan, tie))}
     {draw_ring_labels(plan)}
-    {plan.seats.map(seat => draw_child(month, plan, seat, outlined))}</g>
+    {plan.seats.map(seat => draw_child(findings, plan, seat, outlined))}</g>
     <g transform="translate({number(side_left)} {number(header_height)})">
     {side.parts}</g>
 
     """
 
   (right, bottom) = (side_left + side.width, header_height + max(2.0 * radius, side.height))
-  frame.around(contents, wording.month_opening(month), right, bottom)
+  frame.around(contents, wording.month_opening(findings), right, bottom)
 }
 
 // From the outermost ring inward.
@@ -93,14 +93,14 @@ fn draw_wedge(plan: Layout, seat: Seat) -> Html {
     """
 }
 
-fn draw_outlines(month: Sociogram, plan: Layout, outlined: [Outlined]) -> List<Html> {
+fn draw_outlines(findings: Sociogram, plan: Layout, outlined: [Outlined]) -> List<Html> {
   var parts = List<Html>()
   for at, each in outlined {
     // The padding varies, so that outlines around the same child seldom hide each other.
-    loops = outline.around(plan, month.groups[each.group], 6.0 + 4.0 * F64(at % 3))
+    loops = outline.around(plan, findings.groups[each.group], 6.0 + 4.0 * F64(at % 3))
     path = loops.map(points => "M{points.map(point => coordinates(point)).join(" ")}Z").join(" ")
     parts.push("""
-      <path class="group" d="{path}" fill="{each.color}" fill-opacity="0.11" fill-rule="evenodd" stroke="{each.color}" stroke-width="1.8" stroke-linejoin="round"><title>{wording.members(month, each.group)}</title></path>
+      <path class="group" d="{path}" fill="{each.color}" fill-opacity="0.11" fill-rule="evenodd" stroke="{each.color}" stroke-width="1.8" stroke-linejoin="round"><title>{wording.members(findings, each.group)}</title></path>
 
       """)
   }
@@ -108,18 +108,19 @@ fn draw_outlines(month: Sociogram, plan: Layout, outlined: [Outlined]) -> List<H
   parts
 }
 
-fn draw_tie(month: Sociogram, plan: Layout, tie: Pair) -> Html {
+fn draw_tie(findings: Sociogram, plan: Layout, tie: Pair) -> Html {
   others = plan.centers_except([tie.first, tie.second])
   curve =
     curves.route(plan.center_of(tie.first), plan.center_of(tie.second), others, plan.disc + 7.0)
   path = "M{coordinates(curve.from)} Q{coordinates(curve.control)} {coordinates(curve.to)}"
-  tooltip = "{wording.names(month, tie)}: {wording.share(tie.tally)} {wording.change(month, tie)}"
+  tooltip =
+    "{wording.names(findings, tie)}: {wording.share(tie.tally)} {wording.change(findings, tie)}"
   pens.tie_line(path, tie.change, 1.0 + F64(tie.tally.percent()) / 18.0, tooltip.trim())
 }
 
-fn draw_child(month: Sociogram, plan: Layout, seat: Seat, outlined: [Outlined]) -> Html {
-  child = month.children[seat.child]
-  joined = outlined.filter(each => month.groups[each.group].has(seat.child))
+fn draw_child(findings: Sociogram, plan: Layout, seat: Seat, outlined: [Outlined]) -> Html {
+  child = findings.children[seat.child]
+  joined = outlined.filter(each => findings.groups[each.group].has(seat.child))
   offsets = layout.badge_offsets(plan.disc, joined.size)
   badges = List.filled_by(joined.size, at => pens.badge(joined[at], seat.center + offsets[at]))
 

@@ -8,15 +8,15 @@ import ./sociogram { Child }
 import ./svg
 import ./ties { Criteria }
 
-fn child_in(month: Sociogram, disc: Disc) -> Child {
-  month.children.first_where(child => child.name == disc.name) else panic("who is {disc.name}?")
+fn child_in(findings: Sociogram, disc: Disc) -> Child {
+  findings.children.first_where(child => child.name == disc.name) else panic("who is {disc.name}?")
 }
 
-fn expect_everyone_once(month: Sociogram, shown: Drawing) {
-  known = month.children.filter(child => child.standing is not :unknown(_))
+fn expect_everyone_once(findings: Sociogram, shown: Drawing) {
+  known = findings.children.filter(child => child.standing is not :unknown(_))
   expect shown.discs.map(disc => disc.name).sorted() == known.map(child => child.name).sorted()
   for disc in shown.discs {
-    child = child_in(month, disc)
+    child = child_in(findings, disc)
     expect disc.circle.style.get("title")
       == "{child.name}: here for {child.times_present}, noted in {child.times_noted}"
     for other in shown.discs.filter(other => other.name != disc.name) {
@@ -27,7 +27,7 @@ fn expect_everyone_once(month: Sociogram, shown: Drawing) {
 
   expect shown.wedges().sorted() == known.map(child => child.name).sorted()
 
-  unknown = month.children.filter(child => child.standing is :unknown(_))
+  unknown = findings.children.filter(child => child.standing is :unknown(_))
   symbols = shown.page.circles.filter(circle => circle.style.get("class") == "unknown")
   expect symbols.map(symbol => shown.entry_beside(symbol.center).text)
     == unknown.map(child => child.name)
@@ -58,27 +58,27 @@ fn expect_all_in_view(shown: Drawing) {
 }
 
 test "each child is in view once, in a disc of their own or listed as unknown" {
-  month = classes.from_seed(each(0..classes.usual_count))
-  shown = Drawing(draw(month))
-  expect_everyone_once(month, shown)
+  findings = classes.from_seed(each(0..classes.usual_count))
+  shown = Drawing(draw(findings))
+  expect_everyone_once(findings, shown)
   expect_all_in_view(shown)
 }
 
 test "every child is named once, and every tie is drawn, whoever plays with whom" (
   games: [Game; 8],
 ) {
-  month = class_with(games)
-  shown = Drawing(draw(month))
-  expect_everyone_once(month, shown)
-  expect_true_ties(month, shown)
-  for child in month.children {
+  findings = class_with(games)
+  shown = Drawing(draw(findings))
+  expect_everyone_once(findings, shown)
+  expect_true_ties(findings, shown)
+  for child in findings.children {
     expect shown.page.labels.count(label => label.text == child.name) == 1
   }
 }
 
 test "a name can't add markup" {
-  month = november([], ["<b>&co"])
-  expect_everyone_once(month, Drawing(draw(month)))
+  findings = november([], ["<b>&co"])
+  expect_everyone_once(findings, Drawing(draw(findings)))
 }
 
 test "a class in which everyone is unknown isn't shown as having no ties" {
@@ -97,7 +97,7 @@ fn range_of(label: Str) -> (Int, Int) {
   }
 }
 
-fn expect_true_rings(month: Sociogram, shown: Drawing) {
+fn expect_true_rings(findings: Sociogram, shown: Drawing) {
   // From the outside in, the labels count up from none, and no number is on two rings.
   var next = 0
   for ring in shown.rings {
@@ -108,12 +108,12 @@ fn expect_true_rings(month: Sociogram, shown: Drawing) {
 
   expect shown.rings.size <= 5
   for disc in shown.discs {
-    count = child_in(month, disc).standing.tie_count()
+    count = child_in(findings, disc).standing.tie_count()
     (fewest, most) = range_of(shown.ring_under(disc)?.label else "nothing under {disc.name}")
     expect fewest <= count <= most
     for other in shown.discs {
       // Coordinates are rounded to a tenth of a pixel.
-      if count >= child_in(month, other).standing.tie_count() {
+      if count >= child_in(findings, other).standing.tie_count() {
         expect shown.distance(disc) < shown.distance(other) + 0.15
       }
     }
@@ -121,8 +121,8 @@ fn expect_true_rings(month: Sociogram, shown: Drawing) {
 }
 
 test "each disc is on the ring that's labeled with its ties, and more ties are never farther out" {
-  month = classes.from_seed(each(0..classes.usual_count))
-  expect_true_rings(month, Drawing(draw(month)))
+  findings = classes.from_seed(each(0..classes.usual_count))
+  expect_true_rings(findings, Drawing(draw(findings)))
 }
 
 // What the key and the tooltip should say of a tie in November.
@@ -137,13 +137,13 @@ fn words_for(tie: Pair) -> (Text, Text) {
   }
 }
 
-fn expect_true_ties(month: Sociogram, shown: Drawing) {
+fn expect_true_ties(findings: Sociogram, shown: Drawing) {
   lines = shown.ties()
-  expect lines.size == month.ties.size
+  expect lines.size == findings.ties.size
 
   var widths = List<(Int, F64)>()
-  for tie in month.ties {
-    (first, second) = (month.children[tie.first].name, month.children[tie.second].name)
+  for tie in findings.ties {
+    (first, second) = (findings.children[tie.first].name, findings.children[tie.second].name)
     joining = lines.filter(line => shown.children_joined_by(line) == [first, second].sorted())
     [line] = joining else panic("{joining.size} lines join {first} and {second}")
     (meaning, remark) = words_for(tie)
@@ -164,8 +164,8 @@ fn expect_true_ties(month: Sociogram, shown: Drawing) {
 }
 
 test "each tie is a line between its two children, in the style that the key gives for it" {
-  month = classes.from_seed(each(0..classes.usual_count))
-  expect_true_ties(month, Drawing(draw(month)))
+  findings = classes.from_seed(each(0..classes.usual_count))
+  expect_true_ties(findings, Drawing(draw(findings)))
 }
 
 test "a new tie is orange and solid, unlike one that was kept or one that may be new" {
@@ -200,8 +200,8 @@ fn expect_lines_clear_of_others(shown: Drawing) {
 
 test "a tie is drawn around a child who sits between its two" {
   // Four children with three ties each are side by side on one ring.
-  month = november(looks(["abcd efgh ijkl"]), lettered("abcdefghijkl"))
-  expect_lines_clear_of_others(Drawing(draw(month)))
+  findings = november(looks(["abcd efgh ijkl"]), lettered("abcdefghijkl"))
+  expect_lines_clear_of_others(Drawing(draw(findings)))
 }
 
 // This isn't asked of every class, since in a crowd the search for a way around may find none.
@@ -210,15 +210,15 @@ test "in the usual classes, no line passes behind a third child" {
 }
 
 // An outline's color leads to its entry in the column, whose number is the group's in the report.
-fn expect_true_groups(month: Sociogram, shown: Drawing) {
+fn expect_true_groups(findings: Sociogram, shown: Drawing) {
   outlines = shown.outlines()
   listed = shown.badges().filter(badge => shown.name_at(badge.center) == "nobody")
-  expect outlines.size == min(month.groups.size, 8) and listed.size == outlines.size
+  expect outlines.size == min(findings.groups.size, 8) and listed.size == outlines.size
   expect Set.of(listed.map(badge => badge.number)).size == listed.size
 
   var due = List<(Text, Int, Text)>()
   for badge in listed {
-    members = month.groups[badge.number - 1].map(member => month.children[member].name)
+    members = findings.groups[badge.number - 1].map(member => findings.children[member].name)
     [outline] = outlines.filter(each => each.style.get("stroke") == badge.color)
       else panic("group {badge.number} needs one outline of its color")
     expect shown.children_inside(outline) == members.sorted()
@@ -232,7 +232,7 @@ fn expect_true_groups(month: Sociogram, shown: Drawing) {
   worn = shown.badges().map(badge => (shown.name_at(badge.center), badge.number, badge.color))
   expect worn.filter(each => each.0 != "nobody").sorted() == due.sorted()
 
-  left_out = month.groups.size - outlines.size
+  left_out = findings.groups.size - outlines.size
   expect shown.page.labels.map(label => label.text).filter(text => text.starts_with("The report"))
     == match left_out {
       0 => []
@@ -252,9 +252,9 @@ fn expect_lines_within_outlines(shown: Drawing) {
 }
 
 test "an outline and its badges mark the members of one group, who all have lines between them" {
-  month = classes.from_seed(each(0..classes.usual_count))
-  shown = Drawing(draw(month))
-  expect_true_groups(month, shown)
+  findings = classes.from_seed(each(0..classes.usual_count))
+  shown = Drawing(draw(findings))
+  expect_true_groups(findings, shown)
   expect_lines_within_outlines(shown)
 }
 
@@ -272,16 +272,17 @@ test "a chain of friends is drawn in neighboring wedges" {
 
 test "a child with many friends is drawn between the two closest" {
   games = ["ac", "ac", "ac", "ae", "ae", "ae", "ab", "ad", "af"].map(game => "?abcdef {game}")
-  month = november(looks(games.map(game => game[..])), lettered("abcdef"))
-  order = Drawing(draw(month)).wedges().join("")
+  findings = november(looks(games.map(game => game[..])), lettered("abcdef"))
+  order = Drawing(draw(findings)).wedges().join("")
   expect order.contains("cae") or order.contains("eac")
 }
 
 test "the top of the picture says which month it is, and how it was judged" {
   all = looks(["ab", "ab"], "2026-12-31") + looks(["ab", "a b", "ab"], "2027-01-04")
-  month = Sociogram(all, ["a", "b"], year_month("2027-01"), Criteria { threshold: 40, minimum: 1 })
+  findings =
+    Sociogram(all, ["a", "b"], year_month("2027-01"), Criteria { threshold: 40, minimum: 1 })
 
-  shown = Drawing(draw(month))
+  shown = Drawing(draw(findings))
   header = shown.page.labels.filter(label => label.at.y < shown.center.y - shown.rings[0].outer)
   expect header.map(label => label.text) == [
     "Playmate circles, January 2027",
@@ -347,14 +348,14 @@ test "the key explains the dashes, the thickness and the rings" {
       + "A thicker line is a larger share of the pair's chances. Children nearer the center have more ties."
 }
 
-fn expect_true_picture(month: Sociogram) {
-  shown = Drawing(draw(month))
-  expect_everyone_once(month, shown)
+fn expect_true_picture(findings: Sociogram) {
+  shown = Drawing(draw(findings))
+  expect_everyone_once(findings, shown)
   expect_all_in_view(shown)
   expect_legible(shown)
-  expect_true_rings(month, shown)
-  expect_true_ties(month, shown)
-  expect_true_groups(month, shown)
+  expect_true_rings(findings, shown)
+  expect_true_ties(findings, shown)
+  expect_true_groups(findings, shown)
   expect_lines_within_outlines(shown)
 }
 
@@ -365,9 +366,9 @@ test "the picture of any class shows its findings" (seed: u32) {
 test "so does the picture of a large class" {
   var rng = random.new(1)
   roster = List.filled_by(50, number => "Child {number}")
-  month = classes.make_up(edit rng, roster, 100, Criteria { threshold: 5, minimum: 3 })
-  expect month.ties.size > 100
-  expect_true_picture(month)
+  findings = classes.make_up(edit rng, roster, 100, Criteria { threshold: 5, minimum: 3 })
+  expect findings.ties.size > 100
+  expect_true_picture(findings)
 }
 
 test "the page grows to hold a long list of unknown children" {
@@ -380,11 +381,11 @@ test "a small group is outlined even if it comes after many variations on a larg
       second => ["g", "h", "i"].map(third => first + second + third)
     )
   )
-  month = november(looks((variations + ["xyz"]).map(game => game[..])), lettered("abcdefghixyz"))
-  shown = Drawing(draw(month))
-  expect month.groups.size == 28
+  findings = november(looks((variations + ["xyz"]).map(game => game[..])), lettered("abcdefghixyz"))
+  shown = Drawing(draw(findings))
+  expect findings.groups.size == 28
   expect Set.of(shown.outlines().flat_map(outline => shown.children_inside(outline))).size == 12
-  expect_true_picture(month)
+  expect_true_picture(findings)
 }
 
 // A class in which everyone plays together.

@@ -6,14 +6,14 @@ import ./record { Record }
 import ./sociogram { Pair, Sociogram }
 import ./wording { Opening }
 
-pub fn write(month: Sociogram) -> Text {
-  opening_lines(wording.month_opening(month))
-    + section("No ties this month", isolated_rows(month))
-    + section("Unknown: too few observations to tell", unknown_rows(month))
-    + section("Groups in which every pair is a tie", group_rows(month), [:right])
-    + section("Children", child_rows(month), [:left, :right, :right, :right])
-    + section("Ties", pair_rows(month, month.ties), [:left, :right, :right])
-    + section("No longer ties", pair_rows(month, month.faded), [:left, :right, :right])
+pub fn write(findings: Sociogram) -> Text {
+  opening_lines(wording.month_opening(findings))
+    + section("No ties this month", isolated_rows(findings))
+    + section("Unknown: too few observations to tell", unknown_rows(findings))
+    + section("Groups in which every pair is a tie", group_rows(findings), [:right])
+    + section("Children", child_rows(findings), [:left, :right, :right, :right])
+    + section("Ties", pair_rows(findings, findings.ties), [:left, :right, :right])
+    + section("No longer ties", pair_rows(findings, findings.faded), [:left, :right, :right])
 }
 
 fn opening_lines(opening: Opening) -> Text { "{opening.title}\n{opening.details.join("\n")}\n" }
@@ -25,27 +25,27 @@ fn section(heading: Str, rows: [List<Text>], alignments: [unicode.Align] = []) -
   "\n{heading}\n{lines.join("")}"
 }
 
-fn isolated_rows(month: Sociogram) -> List<List<Text>> {
-  month.children.filter(child => child.standing == :isolated).map(child => {
+fn isolated_rows(findings: Sociogram) -> List<List<Text>> {
+  findings.children.filter(child => child.standing == :isolated).map(child => {
     company = if child.closest is some(playmate) {
       "most often with {playmate.name}, {wording.share(playmate.tally)}"
     } else {
       "always noted alone"
     }
 
-    [child.name, company + unjudged_remark(month, child.unjudged_ties)]
+    [child.name, company + unjudged_remark(findings, child.unjudged_ties)]
   })
 }
 
-fn unjudged_remark(month: Sociogram, friends: [Text]) -> Text {
+fn unjudged_remark(findings: Sociogram, friends: [Text]) -> Text {
   if friends.is_empty() { return "" }
   noun = if friends.size == 1 { "tie" } else { "ties" }
-  "; {wording.previous_month(month)}'s {noun} with {friends.join(", ")} can't be judged"
+  "; {wording.previous_month_name(findings)}'s {noun} with {friends.join(", ")} can't be judged"
 }
 
-fn unknown_rows(month: Sociogram) -> List<List<Text>> {
+fn unknown_rows(findings: Sociogram) -> List<List<Text>> {
   var rows = List<List<Text>>()
-  for child in month.children {
+  for child in findings.children {
     if child.standing is :unknown(doubt) {
       rows.push([child.name, wording.why_unknown(child, doubt)])
     }
@@ -54,13 +54,13 @@ fn unknown_rows(month: Sociogram) -> List<List<Text>> {
   rows
 }
 
-fn group_rows(month: Sociogram) -> List<List<Text>> {
-  List.filled_by(month.groups.size, index => ["{index + 1}", wording.members(month, index)])
+fn group_rows(findings: Sociogram) -> List<List<Text>> {
+  List.filled_by(findings.groups.size, index => ["{index + 1}", wording.members(findings, index)])
 }
 
-fn child_rows(month: Sociogram) -> List<List<Text>> {
+fn child_rows(findings: Sociogram) -> List<List<Text>> {
   var rows: List<List<Text>> = [["Name", "Here", "Noted", "Ties", "Most often with"]]
-  for child in month.children {
+  for child in findings.children {
     tie_count = match child.standing {
       :unknown(_) => "unknown"
       :isolated => "0"
@@ -74,12 +74,12 @@ fn child_rows(month: Sociogram) -> List<List<Text>> {
   rows
 }
 
-fn pair_rows(month: Sociogram, pairs: [Pair]) -> List<List<Text>> {
+fn pair_rows(findings: Sociogram, pairs: [Pair]) -> List<List<Text>> {
   pairs.sorted_by(pair => -pair.tally.percent()).map(pair => [
-    wording.names(month, pair),
+    wording.names(findings, pair),
     wording.share(pair.tally),
     "{pair.tally.percent()}%",
-    wording.change(month, pair),
+    wording.change(findings, pair),
   ])
 }
 

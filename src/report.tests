@@ -36,16 +36,16 @@ fn child_row(child: Child) -> Text {
 }
 
 test "each child has one row, and is listed as having no ties only if that's known" {
-  month = classes.from_seed(each(0..classes.usual_count))
-  printed = write(month)
-  expect rows_under(printed, "Children")[1..] == month.children.map(child => child_row(child))
+  findings = classes.from_seed(each(0..classes.usual_count))
+  printed = write(findings)
+  expect rows_under(printed, "Children")[1..] == findings.children.map(child => child_row(child))
   expect rows_under(printed, "No ties this month")
-    == month.children.filter_map(child => isolated_row(child))
+    == findings.children.filter_map(child => isolated_row(child))
   expect rows_under(printed, "Unknown: too few observations to tell")
-    == month.children.filter_map(child => unknown_row(child))
+    == findings.children.filter_map(child => unknown_row(child))
 }
 
-fn strongest_first(month: Sociogram, pairs: [Pair]) -> List<Text> {
+fn strongest_first(findings: Sociogram, pairs: [Pair]) -> List<Text> {
   pairs.sorted_by(pair => -(100 * pair.tally.together / pair.tally.chances)).map(pair => {
     remark = match pair.change {
       :kept | :not_compared => ""
@@ -54,22 +54,22 @@ fn strongest_first(month: Sociogram, pairs: [Pair]) -> List<Text> {
       :faded => " | was {counts(pair.previous)} in October"
     }
 
-    names = "{month.children[pair.first].name} and {month.children[pair.second].name}"
+    names = "{findings.children[pair.first].name} and {findings.children[pair.second].name}"
     "{names} | {counts(pair.tally)} | {100 * pair.tally.together / pair.tally.chances}%{remark}"
   })
 }
 
 test "each tie is listed with its counts, and called new only if it's known to be" {
-  month = classes.from_seed(each(0..classes.usual_count))
-  printed = write(month)
-  expect rows_under(printed, "Ties") == strongest_first(month, month.ties)
-  expect rows_under(printed, "No longer ties") == strongest_first(month, month.faded)
+  findings = classes.from_seed(each(0..classes.usual_count))
+  printed = write(findings)
+  expect rows_under(printed, "Ties") == strongest_first(findings, findings.ties)
+  expect rows_under(printed, "No longer ties") == strongest_first(findings, findings.faded)
 }
 
 test "every group is listed, with the number that it has in the picture" {
-  month = classes.from_seed(each(0..classes.usual_count))
-  expect rows_under(write(month), "Groups in which every pair is a tie")
-    == List.filled_by(month.groups.size, at => {
-      "{at + 1} | {month.groups[at].map(member => month.children[member].name).join(", ")}"
+  findings = classes.from_seed(each(0..classes.usual_count))
+  expect rows_under(write(findings), "Groups in which every pair is a tie")
+    == List.filled_by(findings.groups.size, at => {
+      "{at + 1} | {findings.groups[at].map(member => findings.children[member].name).join(", ")}"
     })
 }

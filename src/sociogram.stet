@@ -1,4 +1,5 @@
-// Gathers all that's known about one month. The report and the picture both show one of these.
+// Gathers all that's known about one month, which other modules call its findings. The report and
+// the picture both show these.
 import time
 import ./groups
 import ./observation {

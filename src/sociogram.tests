@@ -5,20 +5,21 @@ fn of_four_children(all: [Observation]) -> Sociogram {
 }
 
 test "only the chosen month's observations count" {
-  month = of_four_children(
+  findings = of_four_children(
     looks(["ab c ?d", "ab c d", "a bc"])
       + looks(["cd", "cd"], "2026-12-01")
       + looks(["cd", "cd"], "2025-11-30")
   )
-  expect month.observation_count == 3
-  expect month.ties.map(tie => (tie.first, tie.second, tie.tally.together)) == [(0, 1, 2)]
-  expect month.children.map(child => child.standing)
+  expect findings.observation_count == 3
+  expect findings.ties.map(tie => (tie.first, tie.second, tie.tally.together)) == [(0, 1, 2)]
+  expect findings.children.map(child => child.standing)
     == [:tied(1), :tied(1), :isolated, :unknown(:seldom_noted)]
 }
 
 test "a child with no ties still has a closest playmate, if they ever had company" {
-  month = of_four_children(looks(["ab c d", "ab c d", "a bc d"]))
-  expect month.children.map(child => child.closest?.name else "nobody") == ["b", "a", "b", "nobody"]
+  findings = of_four_children(looks(["ab c d", "ab c d", "a bc d"]))
+  expect findings.children.map(child => child.closest?.name else "nobody")
+    == ["b", "a", "b", "nobody"]
 }
 
 fn changes(pairs: [Pair]) -> List<(Int, Int, Change)> {
@@ -26,8 +27,8 @@ fn changes(pairs: [Pair]) -> List<(Int, Int, Change)> {
 }
 
 test "a tie is new only if the previous month shows that it wasn't one" {
-  month = of_four_children(looks(["ab c", "ab c"], "2026-10-31") + looks(["abcd", "abcd"]))
-  expect changes(month.ties) == [
+  findings = of_four_children(looks(["ab c", "ab c"], "2026-10-31") + looks(["abcd", "abcd"]))
+  expect changes(findings.ties) == [
     (0, 1, :kept),
     (0, 2, :new),
     (0, 3, :perhaps_new),
@@ -38,12 +39,12 @@ test "a tie is new only if the previous month shows that it wasn't one" {
 }
 
 test "a tie doesn't fade because one of the pair was away" {
-  month = of_four_children(looks(["ab cd", "ab cd"], "2026-10-01") + looks(["a b c", "a b c"]))
-  expect month.ties.is_empty()
-  expect changes(month.faded) == [(0, 1, :faded)]
+  findings = of_four_children(looks(["ab cd", "ab cd"], "2026-10-01") + looks(["a b c", "a b c"]))
+  expect findings.ties.is_empty()
+  expect changes(findings.faded) == [(0, 1, :faded)]
 }
 
 test "a month after a gap isn't compared with an older one" {
-  month = of_four_children(looks(["a b", "a b"], "2026-09-30") + looks(["ab", "ab"]))
-  expect changes(month.ties) == [(0, 1, :not_compared)]
+  findings = of_four_children(looks(["a b", "a b"], "2026-09-30") + looks(["ab", "ab"]))
+  expect changes(findings.ties) == [(0, 1, :not_compared)]
 }

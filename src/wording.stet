@@ -12,20 +12,20 @@ import ./ties { Criteria }
 fn month_and_year(month: time.YearMonth) -> Text { "{calendar.month_name(month)} {month.year}" }
 
 // The calendar's very first month has none before it, but it's a January.
-pub fn previous_month(month: Sociogram) -> Str {
-  calendar.month_before(month.month).map(before => calendar.month_name(before)) else "December"
+pub fn previous_month_name(findings: Sociogram) -> Str {
+  calendar.month_before(findings.month).map(before => calendar.month_name(before)) else "December"
 }
 
 // A title and the two lines below it, which say what is shown and how it was judged.
 pub data Opening { title: Text, details: [Text; 2] }
 
-pub fn month_opening(month: Sociogram) -> Opening {
-  observations = month.observation_count.with_noun("observation", "observations")
+pub fn month_opening(findings: Sociogram) -> Opening {
+  observations = findings.observation_count.with_noun("observation", "observations")
   Opening {
-    title: "Playmate circles, {month_and_year(month.month)}",
+    title: "Playmate circles, {month_and_year(findings.month)}",
     details: [
-      "{observations}. {threshold(month.criteria)}",
-      "{minimum(month.criteria)} {comparison(month)}",
+      "{observations}. {threshold(findings.criteria)}",
+      "{minimum(findings.criteria)} {comparison(findings)}",
     ],
   }
 }
@@ -46,12 +46,12 @@ fn minimum(criteria: Criteria) -> Text {
   "It takes {criteria.minimum.with_noun("observation", "observations")} to judge a child or a pair."
 }
 
-fn comparison(month: Sociogram) -> Text {
-  if month.previous_observation_count == 0 {
-    "{previous_month(month)} has no notes to compare with."
+fn comparison(findings: Sociogram) -> Text {
+  if findings.previous_observation_count == 0 {
+    "{previous_month_name(findings)} has no notes to compare with."
   } else {
-    count = month.previous_observation_count.with_noun("observation", "observations")
-    "Compared with {count} in {previous_month(month)}."
+    count = findings.previous_observation_count.with_noun("observation", "observations")
+    "Compared with {count} in {previous_month_name(findings)}."
   }
 }
 
@@ -69,23 +69,23 @@ pub fn why_unknown(child: Child, doubt: Doubt) -> Text {
   }
 }
 
-pub fn members(month: Sociogram, group: Size) -> Text {
-  month.groups[group].map(member => month.children[member].name).join(", ")
+pub fn members(findings: Sociogram, group: Size) -> Text {
+  findings.groups[group].map(member => findings.children[member].name).join(", ")
 }
 
-pub fn names(month: Sociogram, pair: Pair) -> Text {
-  "{month.children[pair.first].name} and {month.children[pair.second].name}"
+pub fn names(findings: Sociogram, pair: Pair) -> Text {
+  "{findings.children[pair.first].name} and {findings.children[pair.second].name}"
 }
 
-pub fn change(month: Sociogram, pair: Pair) -> Text {
+pub fn change(findings: Sociogram, pair: Pair) -> Text {
   claim result.starts_with("new") == (pair.change == :new)
   claim result.starts_with("perhaps new") == (pair.change == :perhaps_new)
 
-  before = "{share(pair.previous)} in {previous_month(month)}"
+  before = "{share(pair.previous)} in {previous_month_name(findings)}"
   match pair.change {
     :kept | :not_compared => ""
     :new => "new ({before})"
-    :perhaps_new => "perhaps new (too few observations in {previous_month(month)})"
+    :perhaps_new => "perhaps new (too few observations in {previous_month_name(findings)})"
     :faded => "was {before}"
   }
 }

@@ -12,11 +12,11 @@ import ./ties { Criteria }
 pub const usual_count = 200
 
 pub data Look { here: List<Text>, games: List<List<Text>> }
-pub data Month { month: time.YearMonth, came: List<Text>, looks: List<Look> }
+pub data MonthOfPlay { month: time.YearMonth, came: List<Text>, looks: List<Look> }
 
 // `months` are oldest first, and have gaps. Some may be outside the span from `since` to `last`.
 pub data Year {
-  months: List<Month>,
+  months: List<MonthOfPlay>,
   since: time.YearMonth,
   last: time.YearMonth,
   criteria: Criteria,
@@ -41,7 +41,7 @@ pub fn from_seed(seed: Int) -> Year {
 }
 
 // Each month, some of the children stay away, and others are seldom noted or keep to themselves.
-pub fn make_up_month(edit rng: Rng, month: time.YearMonth, roster: [Text]) -> Month {
+pub fn make_up_month(edit rng: Rng, month: time.YearMonth, roster: [Text]) -> MonthOfPlay {
   came = roster.filter(child => child == roster[0] or rng.chance(0.8))
   overlooked = came.filter(_ => rng.chance(0.2))
   shy = came.filter(_ => rng.chance(0.3))
@@ -57,7 +57,7 @@ pub fn make_up_month(edit rng: Rng, month: time.YearMonth, roster: [Text]) -> Mo
     Look { here, games: games.values() }
   })
 
-  Month { month, came, looks: looks.filter(look => not look.games.is_empty()) }
+  MonthOfPlay { month, came, looks: looks.filter(look => not look.games.is_empty()) }
 }
 
 // Each look has a day of its own. Everyone who came is also here on the 28th, which has no notes.
