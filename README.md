@@ -1,20 +1,90 @@
 # Playmate Circles
 
-Reads a kindergarten's attendance and its teachers' notes on who is playing together. It prints a
-month's report, and draws the children on rings, with the widely connected nearer the center,
-friends in neighboring wedges, groups outlined and new ties in orange. Or it gives an overview of
-several months, and says whom to watch.
+Playmate Circles helps a kindergarten's teachers to notice a child who has nobody to play with. It
+reads the attendance and the teachers' notes on who is playing together, and works out which pairs
+of children play together often, allowing for the times when either was away. It prints a report on
+one month and draws it as a picture, or gives an overview of several months and says whom to watch.
 
-    stet build
-    tmp/main sample/attendance.txt sample/notes.txt --svg tmp/november.svg
-    tmp/main sample/attendance.txt sample/notes.txt --month 2026-10 --threshold 40
+## How to run it
+Run these commands from the top of the project. They build the program, write a small attendance
+file and some notes, and report on them.
+
+```sh
+stet build
+cat > tmp/attendance.txt <<END
+2026-11-02 Alder, Birch, Clover, Moss, Wren (until 10:00)
+2026-11-03 Alder, Clover, Moss
+2026-11-04 Alder, Birch, Clover, Moss
+END
+cat > tmp/notes.txt <<END
+2026-11-02 9:30 Alder, Birch, Clover / Moss / Wren
+2026-11-02 11:00 Alder, Birch / Clover / Moss
+2026-11-02 13:30 Alder, Birch, Clover / Moss
+2026-11-03 9:30 Alder, Clover, Moss
+2026-11-04 9:30 Alder, Birch / Clover / Moss
+2026-11-04 11:00 Alder, Birch, Clover / Moss
+END
+tmp/main tmp/attendance.txt tmp/notes.txt --svg tmp/november.svg
+```
+
+The last command prints this report:
+
+    Playmate circles, November 2026
+    6 observations. A tie is a pair who played together in at least 25% of their chances.
+    It takes 5 observations to judge a child or a pair. October has no notes to compare with.
+
+    No ties this month
+      Moss  most often with Alder, 1 of 6
+
+    Unknown: too few observations to tell
+      Wren  here for 1, noted in 1
+
+    Groups in which every pair is a tie
+      1  Alder, Birch, Clover
+
+    Children
+      Name    Here  Noted     Ties  Most often with
+      Alder      6      6        2  Birch, 5 of 5
+      Birch      5      5        2  Alder, 5 of 5
+      Clover     6      6        2  Alder, 4 of 6
+      Moss       6      6        0  Alder, 1 of 6
+      Wren       1      1  unknown
+
+    Ties
+      Alder and Birch   5 of 5  100%
+      Alder and Clover  4 of 6   66%
+      Birch and Clover  3 of 5   60%
+
+Each pair in the list of *ties* plays together often. Birch was away for one of the six
+observations, so Birch's pairs have only five chances. Wren went home early, and is called unknown,
+since one observation can't show whether a child has friends.
+
+The command also saves a picture, which you can open in a browser. It draws the children on rings,
+with the widely connected nearer the center and friends in neighboring wedges. Groups are outlined,
+and ties that are new since the previous month are orange.
+
+To see several months at once, add `--since`. The folder sample/ has two months of a larger class:
+
     tmp/main sample/attendance.txt sample/notes.txt --since 2026-10 --svg tmp/autumn.svg
+
+That overview begins as follows, and goes on with two tables that have a column for each month:
+
+    Playmate circles, October 2026 to November 2026
+    A tie is a pair who played together in at least 25% of their chances.
+    It takes 5 observations to judge a child or a pair.
+
+    To watch
+      Moss    no ties in 2026-11; last tie with Clover in 2026-10; alone 18 of 27 in 2026-11
+      Sorrel  no ties in 2026-10; alone 22 of 34 in 2026-10
+      Wren    never judged; noted 3 of 40 in 2026-11
+
+The command takes the attendance and then the notes, and has these options:
 
 | Option | Meaning |
 |-|-|
 | `--svg FILE` | Also save the picture. In a browser, point at a line to see its counts. |
 | `--month YYYY-MM` | The month to show. The default is the latest in the notes. |
-| `--since YYYY-MM` | Show an overview from this month to that one. The picture is then a chart. |
+| `--since YYYY-MM` | Show an overview from this month to the one that would be shown. The picture is then a chart. |
 | `--threshold PERCENT` | How much of a pair's chances it takes to make a tie. The default is 25. |
 | `--min-observations N` | How many observations it takes to judge a child or a pair. The default is 5. |
 
@@ -22,14 +92,13 @@ It exits with 1 for mistakes in the files, which it lists by line, with 2 for a 
 unreadable file, and with 3 if its output can't be written.
 
 ## The two files
-Both are UTF-8 text, in any order of dates. A line that begins with `#` is a comment. Use made-up
-names. Their case doesn't matter, and they can have spaces, but none of `, / : ( ) #`, and no date.
+Both files are UTF-8 text, in any order of dates. A line that begins with `#` is a comment. Use
+made-up names. Their case doesn't matter, and they can have spaces, but none of `, / : ( ) #`, and
+no date.
 
 The **attendance** says who was here each day:
 
     2026-11-02 Alder, Birch, Clover, Fern (until 12:00), Moss (from 9:00), Wren
-
-There's no class list, so a misspelling in the attendance shows as an extra child.
 
 Each line of the **notes** is an *observation*: one look around, on a 24-hour clock, with a slash
 between games. Write down children who are playing alone too. Lines with the same date and time
@@ -38,31 +107,8 @@ different minutes use two of their chances, so give every game of one look the s
 
     2026-11-02 9:30 Alder, Birch / Clover, Fern / Moss
 
-### Names
-In matching and ordering names, ``‘ ’ ʼ ´ ` ′ ＇ ʻ`` count as an apostrophe, `‐ ‑ – — − ‒` as a hyphen,
-and `I İ ı` as `i`. So `Işık` and `IŞIK` are one child, but so are `Sıla` and `Sila`, and two such
-children need names that differ in another way. Other accents and letters tell names apart, with no
-warning if the attendance has both: `Zoe` and `Zoë`, `Νίκος` and `ΝΙΚΟΣ`, or `Ştefan` and `Ștefan`
-are two children.
-
-### Times
-A time before 6:00 is refused in either file, since it's most likely an afternoon such as `1:30`. So
-a real one that early can't be written. From 6:00 on, a slip can't be told: `6:30` is always the
-morning, and the evening has to be `18:30`.
-
-A time may have seconds, but times that are seconds apart are separate observations. If an app
-stamps each game as it's typed, one look becomes several, so give them all the same time.
-
-### Joining files
-End each file with a line ending before you join them, or its last line runs into the next one's
-first. To catch that, a name that contains a date such as `2026-11-04` is refused. So is a comment
-in which a date and a time follow straight on from anything but a space or `#`, as in
-`# done2026-11-02 10:30 Alder`. If that comment is what you meant, put a space before the date.
-
-Any other comment is ignored, so a line that's joined onto a comment can be lost unnoticed if:
-- the comment ends with a space or `#`
-- it's a line of the attendance, which has no time after its date
-- its own date or time is mistyped.
+Some slips in these files can't be caught, so read [Limits and warnings](#limits-and-warnings)
+before you rely on a report.
 
 ## What it shows
 - A pair's **chances** are the observations at which both children were present and at least one of
@@ -82,12 +128,12 @@ Any other comment is ignored, so a line that's joined onto a comment can be lost
   if that month had some observations, but too few to judge the pair.
 
 ## The overview
-With `--since`, it covers each month that has attendance, up to the **last month**, which is the one
-that would otherwise be shown. A `--since` after that is a bad option. Two tables give each child's
-ties in each month, and how often they were noted **alone**, in a game of one.
+With `--since`, the overview covers each month that has attendance, up to the **last month**, which
+is the one that would otherwise be shown. A `--since` after that is a bad option. Two tables give
+each child's ties in each month, and how often they were noted **alone**, in a game of one.
 
-Above them is **To watch**, with each child who has any of these remarks. Those with the most months
-without ties come first. A month *judges* a child who came and isn't unknown in it, and "the
+Above them is **To watch**, which lists each child who has any of these remarks. Those with the most
+months without ties come first. A month *judges* a child who came and isn't unknown in it, and "the
 minimum" is `--min-observations`.
 
 | Remark | When |
@@ -99,9 +145,6 @@ minimum" is `--min-observations`.
 | alone 8 of 8 in 2026-10, 2026-12 | In all the months after that one together, or in all the months if there's none, they're noted at least the minimum, and alone at least half the time. It lists the months that note them, and replaces the remark above. |
 | noted 3 of 40 in 2026-11 | In the latest month in which they're here for at least the minimum, they're noted less than that. |
 | last here in 2026-10 | They have another remark, and didn't come in the last month. |
-
-The last month counts however little of it has gone by, so its first few days can clear a remark
-that stood for a whole term. To avoid that, give the last full month as `--month`.
 
 A child **has left** if they're in the attendance of neither of the overview's last two months,
 which are the last two columns of its tables. One day in either is enough to count as coming, even
@@ -115,12 +158,6 @@ child's last tie. A child who comes back is listed again, with their earlier mon
 
 The chart has the table of ties as a grid, in darker green for more ties and in red for none. The
 children to watch come first, with their remarks.
-
-## How long it takes
-A year of notes on 100 children, with ten looks a day, takes about a second, or two for an overview.
-If each of their games has a minute of its own, it takes half a minute, or over a minute for an
-overview, and nearly a gigabyte. A threshold so low that most pairs of so large a class are ties
-makes millions of groups, and a month's report then takes minutes and gigabytes.
 
 ## What's proved, and what's tested
 The proved rules are about what the program works out once the two files have been read. They don't
@@ -164,27 +201,79 @@ cover reading the files, printing or drawing the answers, or a run that panics o
   order begins with that list, and has every child once.
 
 **Only tested:**
-- The picture. The tests read the SVG of generated classes back, by where things are drawn, and
-  check each child's name and ring, each line's two children and style, each outline's members and
-  badges, and the list of unknown children. They also check that each name fits its disc clear of
-  the badges, that no line shows through a label, and that nothing runs off the page. They use no
-  browser, and assume Helvetica or Arial.
-- The report, which is read back row by row in the same way.
-- The overview's words and rows, and the order of children with equally many months without ties.
-  Generated years are compared with each month's printed report, and with a plain model.
-- The chart, which is read back and compared with the printed overview: its rows, shades and key,
-  and that no text overlaps or leaves the page, with up to 40 children and 12 months.
+- The picture is only tested. The tests read the SVG of generated classes back, by where things are
+  drawn, and check each child's name and ring, each line's two children and style, each outline's
+  members and badges, and the list of unknown children. They also check that each name fits its disc
+  clear of the badges, that no line shows through a label, and that nothing runs off the page. They
+  use no browser, and assume Helvetica or Arial.
+- The printed report is read back row by row in the same way.
+- The overview's words and rows are tested, as is the order of children with equally many months
+  without ties. Generated years are compared with each month's printed report, and with a plain
+  model.
+- The chart is read back and compared with the printed overview. The tests check its rows, shades
+  and key, and that no text overlaps or leaves the page, with up to 40 children and 12 months.
 - Reading the two files, telling which names are the same child, and refusing each bad line by its
-  number. This is compared with a plain model, as are a month's answers. Times before 6:00, retyped
-  names and joined lines are each tried in many forms.
-- That a month also includes the children who came only in the previous one, and has nobody else and
-  nobody twice. So it's only tested that a friend who was away all month is named.
-- That the command uses the months and options that it was given, and never saves over an input.
-- That every group is found, that every tie that has ended is listed, and who a child is most often
-  with.
-- That children with more ties are spread over the inner rings, and don't all share one.
-- That friends sit close together, and that lines go around other children. Both are searches, which
-  may miss the best answer.
+  number are only tested. Reading is compared with a plain model, as are a month's answers. Times
+  before 6:00, retyped names and joined lines are each tried in many forms.
+- Tests check that a month also includes the children who came only in the previous one, and has
+  nobody else and nobody twice. So it's only tested that a friend who was away all month is named.
+- They check that the command uses the months and options that it was given, and never saves over an
+  input.
+- They check that every group is found, that every tie that has ended is listed, and who a child is
+  most often with.
+- They check that children with more ties are spread over the inner rings, and don't all share one.
+- They check that friends sit close together, and that lines go around other children. Both are
+  searches, which may miss the best answer.
 
-**Checked at run time:** indexes and arithmetic that the compiler can't prove safe, and that both
-children of a drawn tie have a seat.
+The indexes and arithmetic that the compiler can't prove safe are **checked at run time**, and so is
+the rule that both children of a drawn tie have a seat.
+
+To check all of this, run `stet prove --thorough`, and then `stet test --thorough --scripts`.
+
+## Limits and warnings
+### Names
+There's no class list, so a misspelling in the attendance shows as an extra child, and so does a
+remark such as `2026-11-03 closed`.
+
+In matching and ordering names, ``‘ ’ ʼ ´ ` ′ ＇ ʻ`` count as an apostrophe, `‐ ‑ – — − ‒` as a hyphen,
+and `I İ ı` as `i`. So `Işık` and `IŞIK` are one child, but so are `Sıla` and `Sila`, and two such
+children need names that differ in another way. Other accents and letters tell names apart, with no
+warning if the attendance has both: `Zoe` and `Zoë`, `Νίκος` and `ΝΙΚΟΣ`, or `Ştefan` and `Ștefan`
+are two children.
+
+A name in a right-to-left script, such as Hebrew, can make a viewer show its row of a printed table
+in the wrong order.
+
+### Times
+A time before 6:00 is refused in either file, since it's most likely an afternoon such as `1:30`. So
+a real one that early can't be written. From 6:00 on, a slip can't be told: `6:30` is always the
+morning, and the evening has to be `18:30`.
+
+A time may have seconds, but times that are seconds apart are separate observations. If an app
+stamps each game as it's typed, one look becomes several, so give them all the same time.
+
+### Joining files
+End each file with a line ending before you join them, or its last line runs into the next one's
+first. To catch that, a name that contains a date such as `2026-11-04` is refused. So is a comment
+in which a date and a time follow straight on from anything but a space or `#`, as in
+`# done2026-11-02 10:30 Alder`. If that comment is what you meant, put a space before the date.
+
+Any other comment is ignored, so a line that's joined onto a comment can be lost unnoticed if:
+- the comment ends with a space or `#`
+- it's a line of the attendance, which has no time after its date
+- its own date or time is mistyped.
+
+### A child who is seldom written down
+Each note on either child is a chance for the pair. So if Wren is noted five times, always with
+Alder, and Alder is noted 20 more times while Wren is here, they have 5 of 25, and Wren has no ties.
+
+### The first days of a month
+An overview's last month counts however little of it has gone by, so its first few days can clear a
+remark that stood for a whole term. To avoid that, give the last full month as `--month`.
+
+### How long it takes
+A year of notes on 100 children, with ten looks a day, takes about a second, or two for an overview.
+If each of their games has a minute of its own, it takes half a minute, or over a minute for an
+overview, and nearly a gigabyte. If most pairs of so large a class are ties, as with a low threshold
+or a few very large games, there are millions of groups, and a month's report then takes minutes and
+gigabytes.
